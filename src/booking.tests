@@ -1,0 +1,30 @@
+const shifts = [
+  Span { start: 10, end: 15 },
+  Span { start: 17, end: 20 },
+  Span { start: 20, end: 21 },
+  Span { start: 30, end: 40 },
+]
+
+fn minutes_of(spans: [Span]) -> List<Int> {
+  spans.flat_map(span => List.filled_by(span.minutes(), at => span.start + at))
+}
+
+test "a step stops for a break and carries on after it" {
+  booking = try book(shifts, 13, 4)
+  expect booking.stints == [Span { start: 13, end: 15 }, Span { start: 17, end: 19 }]
+}
+
+test "a booking is the first working minutes, and there's none only if they run out" {
+  for ready in 0..45 {
+    open = minutes_of(shifts).filter(minute => minute >= ready)
+    expect earliest_start(shifts, ready) == open.first()
+    for labor in 1..25 {
+      booked = book(shifts, ready, labor)
+      expect (booked is none) == (open.size < labor)
+      if booked is some(booking) {
+        expect minutes_of(booking.stints) == open[..labor]
+        expect booking.start == open[0] and booking.end == open[labor - 1] + 1
+      }
+    }
+  }
+}
