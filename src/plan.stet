@@ -1,0 +1,87 @@
+// A plan that grows one task at a time, and can't be made to break a rule. So a search is free to
+// try the rooms in any order.
+import ./booking
+import ./job { Job }
+import ./rules { Task }
+import ./units { Span, Time }
+
+data Progress { steps_done: Size, dry_at: Time }
+
+pub type Plan {
+  pub readonly job: read Job,
+  pub readonly shifts: [Span],
+  pub readonly tasks: List<Task>,
+  pub readonly end: Time,    // when the crew is next free
+  progress: List<Progress>,  // for each room
+}
+  claim rules.no_dust_on_wet_compound(@job, @tasks)
+  claim rules.coats_dry_before_later_steps(@job, @tasks)
+  claim rules.one_task_at_a_time(@tasks)
+  claim rules.only_in_working_hours(@shifts, @tasks)
+  claim rules.tasks_get_their_labor(@job, @tasks)
+  claim rules.no_step_twice(@tasks)
+
+  // `end` and `progress` sum up the tasks.
+  claim @progress.size == @job.rooms.size
+  claim every task in @tasks {
+    task.time.end <= @end
+      and task.room < @progress.size
+      and task.step < @progress[task.room].steps_done
+      and rules.dry_at(@job, task) <= @progress[task.room].dry_at
+  }
+  claim every room in 0..@progress.size {
+    every step in 0..@progress[room].steps_done { rules.has_step(@tasks, room, step) }
+  }
+
+pub fn Plan.new(job: Job, shifts: [Span], start: Time) -> Plan {
+  progress = List.filled(job.rooms.size, Progress { steps_done: 0, dry_at: start })
+  Plan { job, shifts, tasks: [], end: start, progress }
+}
+
+pub fn Plan.steps_done(self, room: Size) -> Size { @progress[room].steps_done }
+
+pub fn Plan.has_work_in(self, room: Size) -> Bool {
+  @steps_done(room) < @job.rooms[room].steps.size
+}
+
+pub fn Plan.is_complete(self) -> Bool {
+  claim if result { rules.no_step_left_out(@job, @tasks) }
+
+  for room in 0..@job.rooms.size {
+    if @has_work_in(room) { return false }
+  }
+
+  true
+}
+
+// Returns when the room's next step could start, if the crew worked at all hours.
+pub fn Plan.ready_at(self, room: Size) -> Time {
+  require @has_work_in(room)
+  claim result >= @end and result >= @progress[room].dry_at
+  claim if @job.rooms[room].steps[@steps_done(room)].work is :sand {
+    every neighbor in @job.neighbors[room] { result >= @progress[neighbor].dry_at }
+  }
+
+  var ready = max(@end, @progress[room].dry_at)
+  if @job.rooms[room].steps[@steps_done(room)].work is :sand {
+    for neighbor in @job.neighbors[room] { ready = max(ready, @progress[neighbor].dry_at) }
+  }
+
+  ready
+}
+
+// Adds the room's next step after all the others, as early as the rules allow. Returns false, and
+// adds nothing, if the shifts or the calendar run out first.
+pub fn Plan.add(edit self, room: Size) -> Bool {
+  require @has_work_in(room)
+  claim identical(@job, old @job) and @shifts == old @shifts
+
+  index = @steps_done(room)
+  step = @job.rooms[room].steps[index]
+  time = booking.book(@shifts, @ready_at(room), step.labor) else return false
+  dry_at = Time.of(time.end + step.drying()) else return false
+  @end = time.end
+  @progress[room] = Progress { steps_done: index + 1, dry_at }
+  @tasks.push(Task { room, step: index, time })
+  true
+}

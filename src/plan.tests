@@ -1,0 +1,40 @@
+import ./helpers { coat, job_of, sand, short_days }
+
+// Returns when each task starts, if the rooms are taken in this order.
+fn starts(job: Job, order: [Size]) -> List<Int> {
+  shifts = short_days(9)
+  var plan = Plan.new(job, shifts, 0)
+  for room in order { expect plan.add(room) }
+  expect plan.is_complete()
+  plan.tasks.map(task => Int(task.time.start))
+}
+
+test "a step starts the minute that the coat before it is dry" {
+  expect starts(job_of([[coat(2, 3), sand(1)]]), [0, 0]) == [0, 5]
+}
+
+test "the night counts as drying time" {
+  expect starts(job_of([[coat(2, 22), sand(1)]]), [0, 0]) == [0, 24]
+  expect starts(job_of([[coat(2, 23), sand(1)]]), [0, 0]) == [0, 25]
+}
+
+test "a coat that takes two days dries from its last minute" {
+  expect starts(job_of([[coat(10, 3), sand(1)]]), [0, 0]) == [0, 29]
+}
+
+test "sanding waits for an adjoining room, and not for the room beyond it" {
+  job = job_of([[sand(1)], [coat(1, 3)], [coat(1, 50)]], [each((0, 1), (1, 0)), (1, 2)])
+  expect starts(job, [2, 1, 0]) == [0, 1, 5]
+}
+
+test "a coat doesn't wait for an adjoining room" {
+  expect starts(job_of([[coat(1, 9)], [coat(1, 9)]], [(0, 1)]), [0, 1]) == [0, 1]
+}
+
+test "a step that doesn't fit in the shifts isn't added" {
+  job = job_of([[sand(9)]])
+  shifts = short_days(1)
+  var plan = Plan.new(job, shifts, 0)
+  expect not plan.add(0)
+  expect plan.tasks.is_empty() and not plan.is_complete()
+}

@@ -1,0 +1,89 @@
+// What a plan has to be, in the words of the spec. Only claims use these rules.
+import ./booking { Booking, is_in_a_shift, minutes_in }
+import ./job { Job }
+import ./units { Span }
+
+// One step of one room, and when it's done.
+pub data Task { room: Size, step: Size, time: Booking }
+
+pub spec fn is_of_job(job: Job, task: Task) -> Bool {
+  task.room < job.rooms.size and task.step < job.rooms[task.room].steps.size
+}
+
+spec fn is_sanding(job: Job, task: Task) -> Bool {
+  is_of_job(job, task) and job.rooms[task.room].steps[task.step].work is :sand
+}
+
+// A coat is wet from its first minute until its drying time has passed after its last.
+pub spec fn dry_at(job: Job, task: Task) -> Int {
+  if is_of_job(job, task) and job.rooms[task.room].steps[task.step].work is :coat(_, drying) {
+    task.time.end + drying
+  } else {
+    task.time.end
+  }
+}
+
+spec fn share_air(job: Job, a: Size, b: Size) -> Bool {
+  a == b
+    or (a < job.neighbors.size and job.neighbors[a].has(b))
+    or (b < job.neighbors.size and job.neighbors[b].has(a))
+}
+
+pub spec fn no_dust_on_wet_compound(job: Job, tasks: [Task]) -> Bool {
+  every sanding in tasks {
+    every coat in tasks {
+      if is_sanding(job, sanding)
+          and not is_sanding(job, coat)
+          and share_air(job, sanding.room, coat.room) {
+        sanding.time.end <= coat.time.start or dry_at(job, coat) <= sanding.time.start
+      }
+    }
+  }
+}
+
+pub spec fn coats_dry_before_later_steps(job: Job, tasks: [Task]) -> Bool {
+  every earlier in tasks {
+    every later in tasks {
+      if earlier.room == later.room and earlier.step < later.step {
+        dry_at(job, earlier) <= later.time.start
+      }
+    }
+  }
+}
+
+pub spec fn one_task_at_a_time(tasks: [Task]) -> Bool {
+  every j in 0..tasks.size {
+    every i in 0..j { tasks[i].time.end <= tasks[j].time.start }
+  }
+}
+
+pub spec fn only_in_working_hours(shifts: [Span], tasks: [Task]) -> Bool {
+  every task in tasks {
+    every stint in task.time.stints { is_in_a_shift(stint, shifts) }
+  }
+}
+
+pub spec fn tasks_get_their_labor(job: Job, tasks: [Task]) -> Bool {
+  every task in tasks {
+    is_of_job(job, task)
+      and minutes_in(task.time.stints) == job.rooms[task.room].steps[task.step].labor
+  }
+}
+
+pub spec fn no_step_twice(tasks: [Task]) -> Bool {
+  every j in 0..tasks.size {
+    every i in 0..j {
+      tasks[i].room != tasks[j].room or tasks[i].step != tasks[j].step
+    }
+  }
+}
+
+pub spec fn has_step(tasks: [Task], room: Int, step: Int) -> Bool {
+  any task in tasks { task.room == room and task.step == step }
+}
+
+pub spec fn no_step_left_out(job: Job, tasks: [Task]) -> Bool {
+  every room in 0..job.rooms.size {
+    every step in 0..job.rooms[room].steps.size { has_step(tasks, room, step) }
+  }
+}
