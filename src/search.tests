@@ -1,0 +1,79 @@
+import ./helpers { coat, job_of, sand, short_days }
+
+type SmallLabor = Int where 1 <= it <= 10
+type SmallDrying = Int where 0 <= it <= 40
+type SmallStep = coat(SmallLabor, SmallDrying) | sand(SmallLabor)
+type SmallRoom = List<SmallStep> where 1 <= it.size <= 3
+
+// Three rooms in a ring, with or without each door.
+data SmallJob { rooms: [SmallRoom; 3], doors: [Bool; 3] }
+
+fn SmallJob.job(self) -> Job {
+  var doors = List<(Size, Size)>()
+  for room, has_door in @doors {
+    if has_door { doors.push((room, (room + 1) % 3)) }
+  }
+
+  rooms = @rooms.map(steps => steps.map(step => match step {
+    :coat(labor, drying) => coat(labor, drying)
+    :sand(labor) => sand(labor)
+  }))
+
+  job_of(rooms, doors)
+}
+
+fn SmallJob.adjoins(self, a: Int, b: Int) -> Bool {
+  (b == (a + 1) % 3 and @doors[a]) or (a == (b + 1) % 3 and @doors[b])
+}
+
+// Walks the site each minute as an inspector would, with none of the planner's code or rules.
+fn inspect(small: SmallJob, plan: Plan) {
+  var next = [0; 3], worked = [0; 3], wet_until = [0; 3]
+  for minute in 0..plan.end {
+    busy = plan.tasks.filter(task => task.time.stints.any(it => it.start <= minute < it.end))
+    if busy.is_empty() { continue }
+    expect busy.size == 1 and minute % 24 < 8
+
+    room = busy[0].room
+    expect busy[0].step == next[room]
+    if worked[room] == 0 { expect wet_until[room] <= minute }
+    worked[room] += 1
+    needed = match small.rooms[room][next[room]] {
+      :coat(labor, drying) => {
+        wet_until[room] = minute + 1 + drying
+        labor
+      }
+      :sand(labor) => {
+        for other in 0..3 {
+          if other == room or small.adjoins(room, other) { expect wet_until[other] <= minute }
+        }
+
+        labor
+      }
+    }
+
+    if worked[room] == needed {
+      worked[room] = 0
+      next[room] += 1
+    }
+  }
+
+  for room, steps in small.rooms { expect next[room] == steps.size }
+}
+
+test "the first plan passes inspection" (small: SmallJob) {
+  job = small.job()
+  shifts = short_days(50)
+  inspect(small, try first_plan(job, shifts))
+}
+
+test "the room with the most ahead of it goes first, and the others fill its wait" {
+  job = job_of([[coat(1, 1), sand(1)], [coat(1, 5), sand(1)]])
+  shifts = short_days(1)
+  plan = try first_plan(job, shifts)
+  expect plan.tasks.map(task => (task.room, task.time.start)) == [(1, 0), (0, 1), (0, 3), (1, 6)]
+}
+
+test "there's no plan if the shifts run out" {
+  expect first_plan(job_of([[coat(1, 24), sand(1)]]), short_days(each(0, 1))) is none
+}
