@@ -1,0 +1,211 @@
+// Reads the foreman's job file. README.md describes its lines.
+import time { Date }
+import unicode
+import ./calendar { Calendar, Hours }
+import ./drying { Entry, Humidity }
+import ./job { Job, Room, Step }
+import ./units { Labor }
+import ./values { Mistake }
+
+pub data JobFile { job: Job, calendar: Calendar }
+
+// `line` is none if something is missing from the whole file.
+pub data BadFile { line: Int?, message: Text }
+
+// A line may name a room or a coat that comes later, so names are looked up once all are read.
+data StepDraft { line: Int, coat: Text?, labor: Labor }
+
+data RoomDraft {
+  line: Int,
+  name: Text,
+  humidity: Humidity? = none,
+  steps: List<StepDraft> = [],
+  adjoins: List<(Int, Text)> = [],  // each name with its line
+}
+
+// The maps' keys come from unicode.name_key.
+data Draft {
+  first_day: Date? = none,
+  hours: List<Hours> = [],
+  days_off: Set<Date> = Set(),
+  drying: Map<Text, List<Entry>> = Map(),
+  rooms: List<RoomDraft> = [],
+  room_positions: Map<Text, Size> = Map(),
+}
+
+pub fn parse(bytes: [u8]) -> JobFile {
+  text = bytes.utf8() else fail BadFile { line: none, message: "the job file isn't UTF-8 text" }
+  var draft = Draft {}
+  for index, line in text.trim_prefix("\u{feff}").lines() {
+    draft.read_line(index + 1, line.words().list()) catch mistake {
+      fail BadFile { line: index + 1, message: mistake.message }
+    }
+  }
+
+  JobFile { calendar: draft.calendar(), job: draft.job() }
+}
+
+fn mistake(message: Str) -> Mistake { Mistake { message } }
+
+fn Draft.read_line(edit self, line: Int, words: [Str]) {
+  keyword = words.first() else return
+  if keyword.starts_with("#") { return }
+  rest = words[1..]
+  match keyword.lower_ascii() {
+    "start" => @read_start(rest)
+    "hours" => @read_hours(rest)
+    "off" => @read_days_off(rest)
+    "dry" => @read_drying(rest)
+    "room" => @read_room(line, rest.join(" "))
+    "humidity" => @room().read_humidity(rest)
+    "adjoins" => @room().read_adjoins(line, rest.join(" "))
+    "coat" => @room().read_coat(line, rest)
+    "sand" => @room().read_sand(line, rest)
+    else => fail mistake(
+      "\"{keyword}\" isn't one of start, hours, off, dry, room, humidity, adjoins, coat or sand"
+    )
+  }
+}
+
+fn Draft.read_start(edit self, words: [Str]) {
+  [date] = words else fail mistake("write this as: start 2027-01-11")
+  if @first_day is not none { fail mistake("the job already has a start date") }
+  @first_day = values.date(date)
+}
+
+fn Draft.read_hours(edit self, words: [Str]) {
+  if words.size < 2 {
+    fail mistake("write this as: hours mon-fri 07:00-12:00 12:30-15:30")
+  }
+
+  for weekday in values.weekdays(words[0]) {
+    for range in words[1..] {
+      (start, end) = values.clock_range(range)
+      if start >= end {
+        fail mistake("{range} has to end after it starts. Split a night shift at 24:00")
+      }
+
+      hours = Hours { weekday, start, end }
+      if @hours.any(other => other.overlaps(hours)) {
+        fail mistake("{range} overlaps other hours on {weekday.name}")
+      }
+
+      @hours.push(hours)
+    }
+  }
+}
+
+fn Draft.read_days_off(edit self, words: [Str]) {
+  if words.is_empty() { fail mistake("write this as: off 2027-01-18") }
+  for word in words { @days_off.add(values.date(word)) }
+}
+
+fn Draft.read_drying(edit self, words: [Str]) {
+  usage = "write this as: dry tape 40% 12h, 60% 18h"
+  name_size = words.find_where(word => word.ends_with("%")) else fail mistake(usage)
+  if name_size == 0 { fail mistake(usage) }
+  name = words[..name_size].join(" ")
+  edit entries = @drying.get_or_insert(unicode.name_key(name), [])
+  pairs = words[name_size..].join(" ")
+  for pair in pairs.split(',') {
+    [percent, length] = pair.words().list() else fail mistake(usage)
+    humidity = values.humidity(percent)
+    if entries.any(entry => entry.humidity == humidity) {
+      fail mistake("\"{name}\" already has a drying time for {humidity}%")
+    }
+
+    entries.push(Entry { humidity, minutes: values.minutes(length) })
+  }
+}
+
+fn Draft.read_room(edit self, line: Int, name: Str) {
+  key = unicode.name_key(name)
+  if key.is_empty() { fail mistake("write this as: room Kitchen") }
+  if name.has(',') { fail mistake("a room's name can't have a comma") }
+  if @room_positions.has(key) { fail mistake("there's already a room named \"{name}\"") }
+  @room_positions[key] = @rooms.size
+  @rooms.push(RoomDraft { line, name })
+}
+
+// Returns the room that's being described.
+fn Draft.room(self) -> edit RoomDraft fails Mistake {
+  if @rooms.is_empty() { fail mistake("this line has to come after a room line") }
+  @rooms[@rooms.size - 1]
+}
+
+fn RoomDraft.read_humidity(edit self, words: [Str]) {
+  [percent] = words else fail mistake("write this as: humidity 55%")
+  if @humidity is not none { fail mistake("\"{@name}\" already has a humidity") }
+  @humidity = values.humidity(percent)
+}
+
+fn RoomDraft.read_adjoins(edit self, line: Int, names: Str) {
+  for name in names.split(',') {
+    if name.is_blank() { fail mistake("write this as: adjoins Hall, Dining room") }
+    @adjoins.push((line, name.trim()))
+  }
+}
+
+fn RoomDraft.read_coat(edit self, line: Int, words: [Str]) {
+  if words.size < 2 { fail mistake("write this as: coat tape 1h30m") }
+  last = words.size - 1
+  @steps.push(StepDraft { line, coat: words[..last].join(" "), labor: values.labor(words[last]) })
+}
+
+fn RoomDraft.read_sand(edit self, line: Int, words: [Str]) {
+  [length] = words else fail mistake("write this as: sand 45m")
+  @steps.push(StepDraft { line, coat: none, labor: values.labor(length) })
+}
+
+fn missing(keyword: Str) -> BadFile {
+  BadFile { line: none, message: "the job file has no \"{keyword}\" line" }
+}
+
+fn Draft.calendar(self) -> Calendar {
+  first_day = @first_day else fail missing("start")
+  if @hours.is_empty() { fail missing("hours") }
+  Calendar { first_day, hours: @hours, days_off: @days_off }
+}
+
+fn Draft.job(self) -> Job {
+  if @rooms.is_empty() { fail missing("room") }
+  var job = Job.new(@rooms.map(room => @finished_room(room)))
+  for position, room in @rooms {
+    for (line, name) in room.adjoins {
+      other = @room_positions.get(unicode.name_key(name))
+        else fail BadFile { line, message: "there's no room named \"{name}\"" }
+
+      if other == position {
+        fail BadFile { line, message: "\"{name}\" can't adjoin itself" }
+      }
+
+      job.adjoin(position, other)
+    }
+  }
+
+  job
+}
+
+fn Draft.finished_room(self, room: RoomDraft) -> Room {
+  humidity = room.humidity
+    else fail BadFile { line: room.line, message: "\"{room.name}\" has no humidity" }
+
+  if room.steps.is_empty() {
+    fail BadFile { line: room.line, message: "\"{room.name}\" has no coats or sanding" }
+  }
+
+  Room { name: room.name, steps: room.steps.map(step => @finished_step(step, humidity)) }
+}
+
+fn Draft.finished_step(self, step: StepDraft, humidity: Humidity) -> Step {
+  name = step.coat else return Step { work: :sand, labor: step.labor }
+  entries = @drying.get(unicode.name_key(name))
+    else fail BadFile { line: step.line, message: "there's no dry line for \"{name}\"" }
+
+  minutes = drying.drying_time(entries, humidity) else {
+    message = "the table for \"{name}\" doesn't reach {humidity}%. Add a time for that or above"
+    fail BadFile { line: step.line, message }
+  }
+
+  Step { work: :coat(name, minutes), labor: step.labor }
+}
