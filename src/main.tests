@@ -1,0 +1,75 @@
+// These tests run the real main on a simulated machine.
+import server/scenarios { CommandResult, run_command }
+
+const closet = """
+  start 2027-03-12
+  hours mon-fri 07:00-12:00 12:30-15:30
+  dry tape 50% 63h, 90% 70h
+  room Closet
+    humidity 50%
+    coat tape 6h
+    sand 1h
+  """
+
+fn with_tool(scene: fn()) {
+  scenarios.run(main, autostart: false, files: [("closet.job", closet)], scene)
+}
+
+test "a plan shows each day's work, and when each coat is dry" with scenarios {
+  expected = """
+    Fri 2027-03-12
+      07:00-12:00  5h  Closet  tape (1 of 2)
+      12:30-13:30  1h  Closet  tape (2 of 2)  dries 63h, until Mon 2027-03-15 04:30
+      13:30-15:30  2h  (wait)
+
+    Mon 2027-03-15
+      07:00-08:00  1h  Closet  sand
+
+    Work ends Mon 2027-03-15 08:00, after 7h of labor and 2h of waiting.
+
+    """
+  with_tool(() => {
+    expect run_command("closet.job") == CommandResult { stdout: expected }
+    expect run_command("-", input: closet) == CommandResult { stdout: expected }
+  })
+}
+
+test "a coat gets its full time when the clocks go forward" with scenarios {
+  damp = closet.replace("humidity 50%", "humidity 90%")
+  with_tool(() => {
+    expect run_command("-", input: damp).stdout.contains("11:30-12:00")
+    expect run_command("TZ=EST5EDT,M3.2.0,M11.1.0 -", input: damp).stdout
+      .contains("12:30-13:30  1h  Closet  sand")
+  })
+}
+
+test "a night shift runs through midnight" with scenarios {
+  nights = closet.replace("mon-fri 07:00-12:00 12:30-15:30", "mon-sun 22:00-24:00 00:00-04:00")
+  with_tool(() => {
+    expect run_command("-", input: nights).stdout.contains("22:00-24:00  2h  Closet  tape (2 of 2)")
+  })
+}
+
+test "a job may take months" with scenarios {
+  with_tool(() => {
+    expect run_command("-", input: closet.replace("63h", "4800h")).stdout
+      .ends_with("Work ends Tue 2027-09-28 14:30, after 7h of labor and 1136h of waiting.\n")
+  })
+}
+
+fn refusal(exit_code: u8, message: Str) -> CommandResult {
+  CommandResult { exit_code, stderr: "jointcoat: {message}\n" }
+}
+
+test "a job that can't be planned prints why, and no plan" with scenarios {
+  with_tool(() => {
+    expect run_command("-", input: closet + "\nadjoins Hall")
+      == refusal(1, `line 8: there's no room named "Hall"`)
+    expect run_command("-") == refusal(1, `the job file has no "start" line`)
+    expect run_command("-", input: closet.replace("2027-03-12", "9999-12-24"))
+      == refusal(1, "the job runs to the end of the year 9999")
+    expect run_command("x") == refusal(2, `"x": no such file or folder`)
+    expect run_command("TZ=Nowhere closet.job").exit_code == 2
+    expect run_command("").exit_code == 2
+  })
+}
