@@ -33,7 +33,7 @@ fn daily_plan(file: JobFile, local: Zone) -> Text? {
   var days: Size = 32
   loop {
     shifts = file.calendar.shifts(local, days)
-    if search.first_plan(file.job, shifts) is some(plan) { return report.text(plan, local) }
+    if search.short_plan(file.job, shifts) is some(plan) { return report.text(plan, local) }
     if file.calendar.first_day.plus_days(days) is none { return none }
     days *= 2
   }

@@ -1,13 +1,33 @@
 // Looks for a short plan. Plan keeps the rules, so all that's decided here is the order of rooms.
+import random { Rng }
 import ./booking
 import ./job { Job }
 import ./plan { Plan }
 import ./rules
 import ./units { Span, Time }
 
+// The search counts its work and has a fixed seed, so a job gets the same plan on any machine.
+// This is about how many steps it may lay out, which takes a second or two.
+const effort = 40_000_000
+const seed = 1
+
+// These two did best on made-up houses of 4 to 16 rooms. The heat is a share of a step's labor.
+const rounds = 6
+const heat_per_step = 0.3
+
+// Returns the shortest plan that it finds, or none if its first try doesn't fit in the shifts.
+pub fn short_plan(job: Job, shifts: [Span]) -> Plan? {
+  claim if result is some(plan) { rules.no_step_left_out(plan.job, plan.tasks) }
+
+  var best = try first_plan(job, shifts), rng = random.new(seed)
+  tries = try_count(best)
+  for _ in 0..rounds { best = anneal(best, tries, edit rng) }
+  best
+}
+
 // Plans as a foreman would by eye. Whenever the crew is free, it goes to the room that's ready and
 // has the most labor and drying still ahead of it. Returns none if the shifts run out.
-pub fn first_plan(job: Job, shifts: [Span]) -> Plan? {
+fn first_plan(job: Job, shifts: [Span]) -> Plan? {
   claim if result is some(plan) { rules.no_step_left_out(plan.job, plan.tasks) }
 
   var plan = Plan.new(job, shifts, (try shifts.first()).start)
@@ -35,4 +55,74 @@ fn openings(plan: Plan) -> List<Opening> {
   }
 
   found
+}
+
+// Lays out a step for each time that a room is in `order`. Returns none if the shifts run out.
+fn lay_out(job: Job, shifts: [Span], order: [Size]) -> Plan? {
+  claim if result is some(plan) { rules.no_step_left_out(plan.job, plan.tasks) }
+
+  var plan = Plan.new(job, shifts, (try shifts.first()).start)
+  for room in order {
+    if not plan.add(room) { return none }
+  }
+
+  if not plan.is_complete() { panic("an order has a place for every step") }
+  plan
+}
+
+fn order_of(plan: Plan) -> List<Size> { plan.tasks.map(task => task.room) }
+
+// Counts working minutes, so that a night doesn't look like a far worse delay than it is.
+fn shift_minutes_used(plan: Plan) -> Int {
+  var total = 0
+  for shift in plan.shifts {
+    if shift.start >= plan.end { break }
+    total += min(shift.end, plan.end) - shift.start
+  }
+
+  total
+}
+
+// Returns how many orders to try in a round. A small job has few of them, and a large
+// one is slow to lay out.
+fn try_count(plan: Plan) -> Int {
+  steps = plan.tasks.size
+  cost = 1 + steps + (plan.shifts.size + plan.job.neighbors.sum(list => list.size)) / 8
+  min(effort / rounds / cost, 100 * steps * steps)
+}
+
+// Simulated annealing: it makes small changes to the order, and at first keeps some that make the
+// plan a little longer, to get out of dead ends.
+fn anneal(take first: Plan, tries: Int, edit rng: Rng) -> Plan {
+  claim result.end <= old first.end
+
+  labor = first.job.labor()
+  first_heat = heat_per_step * F64(labor) / F64(first.tasks.size)
+  var order = order_of(first), length = shift_minutes_used(first), best = first
+  for left in reverse 0..tries {
+    if length == labor { break }  // The crew never waits, so no plan is shorter.
+    var changed = copy order
+    change(edit changed, edit rng)
+    plan = lay_out(best.job, best.shifts, changed) else continue
+    changed_length = shift_minutes_used(plan)
+    heat = first_heat * F64(left) / F64(tries)
+    if F64(changed_length - length) > -heat * (1.0 - rng.float()).ln() { continue }
+    order = changed
+    length = changed_length
+    if plan.end < best.end { best = plan }
+  }
+
+  best
+}
+
+// Swaps two visits, or moves one. A room's steps stay in order, since a visit does the next one.
+fn change(edit order: List<Size>, edit rng: Rng) {
+  from = rng.below(order.size)
+  to = rng.below(order.size)
+  if rng.chance(0.5) {
+    order.swap(from, to)
+  } else {
+    room = order.remove(from)
+    order.insert(to, room)
+  }
 }

@@ -1,3 +1,4 @@
+import arrays
 import ./helpers { coat, job_of, sand, short_days }
 
 type SmallLabor = Int where 1 <= it <= 10
@@ -67,6 +68,66 @@ test "the first plan passes inspection" (small: SmallJob) {
   inspect(small, try first_plan(job, shifts))
 }
 
+test "the short plan passes inspection, and ends no later than the first" (small: SmallJob) {
+  job = small.job()
+  shifts = short_days(50)
+  plan = try short_plan(job, shifts)
+  inspect(small, plan)
+  expect plan.end <= (try first_plan(job, shifts)).end
+}
+
+// Tries every order of the steps that are left, a minute at a time, and returns the earliest end.
+fn earliest_end(small: SmallJob, next: [Int; 3], wet_until: [Int; 3], now: Int) -> Int {
+  var ends = List<Int>()
+  for room in 0..3 {
+    step = small.rooms[room].get(next[room]) else continue
+    (labor, drying) = match step {
+      :coat(labor, drying) => (labor, drying)
+      :sand(labor) => (labor, 0)
+    }
+
+    var minute = now, worked = 0
+    while worked < labor {
+      is_blocked = [0, 1, 2].any(other => {
+        minute < wet_until[other]
+          and (other == room or (step is :sand(_) and small.adjoins(room, other)))
+      })
+
+      if minute % 24 < 8 and not is_blocked { worked += 1 }
+      minute += 1
+    }
+
+    var later_next = next, later_wet_until = wet_until
+    later_next[room] += 1
+    later_wet_until[room] = minute + drying
+    ends.push(earliest_end(small, later_next, later_wet_until, minute))
+  }
+
+  ends.min() else now
+}
+
+// The search doesn't promise the best plan, so these jobs are fixed and not generated.
+test "on 60 small jobs the search finds the best plan, which the first often isn't" {
+  var rng = random.new(7), improved = 0
+  shifts = short_days(50)
+  for _ in 0..60 {
+    rooms = arrays.map([0; 3], _ => {
+      var steps = List<SmallStep>()
+      for _ in 0..2 { steps.push(:coat(rng.between(1, 5), rng.between(0, 30))) }
+      steps.push(:sand(rng.between(1, 5)))
+      SmallRoom(steps)
+    })
+
+    small = SmallJob { rooms, doors: [rng.chance(0.5), rng.chance(0.5), rng.chance(0.5)] }
+    job = small.job()
+    best = earliest_end(small, [0; 3], [0; 3], 0)
+    expect (try short_plan(job, shifts)).end == best
+    if (try first_plan(job, shifts)).end > best { improved += 1 }
+  }
+
+  expect improved >= 20
+}
+
 test "the room with the most ahead of it goes first, and the others fill its wait" {
   job = job_of([[coat(1, 1), sand(1)], [coat(1, 5), sand(1)]])
   shifts = short_days(1)
@@ -75,5 +136,5 @@ test "the room with the most ahead of it goes first, and the others fill its wai
 }
 
 test "there's no plan if the shifts run out" {
-  expect first_plan(job_of([[coat(1, 24), sand(1)]]), short_days(each(0, 1))) is none
+  expect short_plan(job_of([[coat(1, 24), sand(1)]]), short_days(each(0, 1))) is none
 }
