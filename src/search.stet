@@ -22,7 +22,7 @@ pub fn short_plan(job: Job, shifts: [Span]) -> Plan? {
   var best = try first_plan(job, shifts), rng = random.new(seed)
   tries = try_count(best)
   for _ in 0..rounds { best = anneal(best, tries, edit rng) }
-  best
+  fill_waits(best)
 }
 
 // Plans as a foreman would by eye. Whenever the crew is free, it goes to the room that's ready and
@@ -125,4 +125,36 @@ fn change(edit order: List<Size>, edit rng: Rng) {
     room = order.remove(from)
     order.insert(to, room)
   }
+}
+
+// Annealing only cares when the job ends, so it may leave the crew waiting while a room is ready.
+// This goes through the plan, and moves such work forward wherever the job then ends no later.
+fn fill_waits(take first: Plan) -> Plan {
+  claim result.end <= old first.end
+
+  var best = first
+  var so_far = Plan.new(best.job, best.shifts, best.shifts[0].start)
+  for position in 0..best.tasks.size {
+    if booking.earliest_start(best.shifts, so_far.end) != best.tasks[position].time.start {
+      for opening in openings(so_far).sorted_by(opening => opening.start) {
+        if opening.start >= best.tasks[position].time.start { break }
+        order = moved_forward(order_of(best), opening.room, position)
+        if lay_out(best.job, best.shifts, order) is some(plan) and plan.end <= best.end {
+          best = plan
+        }
+      }
+    }
+
+    if not so_far.add(best.tasks[position].room) { panic("this step fitted in the whole plan") }
+  }
+
+  best
+}
+
+// Moves the room's first visit after `position` to there.
+fn moved_forward(take order: List<Size>, room: Size, position: Size) -> List<Size> {
+  distance = order[position..].find(room) else panic("the room has a step left")
+  _ = order.remove(position + distance)
+  order.insert(position, room)
+  order
 }
