@@ -15,9 +15,13 @@ const seed = 1
 const rounds = 6
 const heat_per_step = 0.3
 
+spec fn is_whole_plan(plan: Plan, job: Job, shifts: [Span]) -> Bool {
+  identical(plan.job, job) and plan.shifts == shifts and rules.no_step_left_out(job, plan.tasks)
+}
+
 // Returns the shortest plan that it finds, or none if its first try doesn't fit in the shifts.
 pub fn short_plan(job: Job, shifts: [Span]) -> Plan? {
-  claim if result is some(plan) { rules.no_step_left_out(plan.job, plan.tasks) }
+  claim if result is some(plan) { is_whole_plan(plan, job, shifts) }
 
   var best = try first_plan(job, shifts), rng = random.new(seed)
   tries = try_count(best)
@@ -28,7 +32,7 @@ pub fn short_plan(job: Job, shifts: [Span]) -> Plan? {
 // Plans as a foreman would by eye. Whenever the crew is free, it goes to the room that's ready and
 // has the most labor and drying still ahead of it. Returns none if the shifts run out.
 fn first_plan(job: Job, shifts: [Span]) -> Plan? {
-  claim if result is some(plan) { rules.no_step_left_out(plan.job, plan.tasks) }
+  claim if result is some(plan) { is_whole_plan(plan, job, shifts) }
 
   var plan = Plan.new(job, shifts, (try shifts.first()).start)
   var ahead = job.rooms.map(room => room.steps.sum(step => step.labor + step.drying()))
@@ -59,7 +63,7 @@ fn openings(plan: Plan) -> List<Opening> {
 
 // Lays out a step for each time that a room is in `order`. Returns none if the shifts run out.
 fn lay_out(job: Job, shifts: [Span], order: [Size]) -> Plan? {
-  claim if result is some(plan) { rules.no_step_left_out(plan.job, plan.tasks) }
+  claim if result is some(plan) { is_whole_plan(plan, job, shifts) }
 
   var plan = Plan.new(job, shifts, (try shifts.first()).start)
   for room in order {
