@@ -14,3 +14,17 @@
 4. The crew is never in two rooms at once.
 5. The crew never works outside its hours.
 6. Every step of every room is planned once, in order, with all of its labor.
+
+## Other rules
+- The search shortens the time until the crew's last minute of work. If a room ends with a coat, that
+  coat may still be drying then.
+- Moving between rooms takes no time, and a room's humidity is the same for the whole job.
+- Work may start on the very minute that a coat is dry.
+- The same job file and time zone always give the same plan.
+- Keywords and names ignore case and extra spaces. A room's name can't have a comma.
+- Lengths of time are whole minutes, written with h and m. Labor is at least a minute.
+- Only a file's first mistake is reported, and then no plan is printed. Overlapping hours, a repeated
+  room or table entry, and a room with no steps or that adjoins itself are mistakes.
+- A shift that starts or ends in an hour that the clocks skip or repeat gets the later start and the
+  earlier end.
+- A job is refused if its work or drying would run past 24 December 9999.
