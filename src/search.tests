@@ -1,4 +1,3 @@
-import arrays
 import ./helpers { coat, job_of, sand, short_days }
 
 type SmallLabor = Int where 1 <= it <= 10
@@ -106,18 +105,19 @@ fn earliest_end(small: SmallJob, next: [Int; 3], wet_until: [Int; 3], now: Int) 
   ends.min() else now
 }
 
+fn two_coats(edit rng: Rng) -> SmallRoom {
+  var steps = List<SmallStep>()
+  for _ in 0..2 { steps.push(:coat(rng.between(1, 5), rng.between(0, 30))) }
+  steps.push(:sand(rng.between(1, 5)))
+  steps
+}
+
 // The search doesn't promise the best plan, so these jobs are fixed and not generated.
 test "on 60 small jobs the search finds the best plan, which the first often isn't" {
   var rng = random.new(7), improved = 0
   shifts = short_days(50)
   for _ in 0..60 {
-    rooms = arrays.map([0; 3], _ => {
-      var steps = List<SmallStep>()
-      for _ in 0..2 { steps.push(:coat(rng.between(1, 5), rng.between(0, 30))) }
-      steps.push(:sand(rng.between(1, 5)))
-      SmallRoom(steps)
-    })
-
+    rooms = [two_coats(edit rng), two_coats(edit rng), two_coats(edit rng)]
     small = SmallJob { rooms, doors: [rng.chance(0.5), rng.chance(0.5), rng.chance(0.5)] }
     job = small.job()
     best = earliest_end(small, [0; 3], [0; 3], 0)
