@@ -25,7 +25,12 @@ pub fn short_plan(job: Job, shifts: [Span]) -> Plan? {
 
   var best = try first_plan(job, shifts), rng = random.new(seed)
   tries = try_count(best)
-  for _ in 0..rounds { best = anneal(best, tries, edit rng) }
+  for _ in 0..rounds {
+    invariant is_whole_plan(best, job, shifts)
+
+    best = anneal(best, tries, edit rng)
+  }
+
   fill_waits(best)
 }
 
@@ -98,6 +103,8 @@ fn try_count(plan: Plan) -> Int {
 // Simulated annealing: it makes small changes to the order, and at first keeps some that make the
 // plan a little longer, to get out of dead ends.
 fn anneal(take first: Plan, tries: Int, edit rng: Rng) -> Plan {
+  proved require rules.no_step_left_out(first.job, first.tasks)
+  claim is_whole_plan(result, old first.job, old first.shifts)
   claim result.end <= old first.end
 
   labor = first.job.labor()
@@ -134,6 +141,8 @@ fn change(edit order: List<Size>, edit rng: Rng) {
 // Annealing only cares when the job ends, so it may leave the crew waiting while a room is ready.
 // This goes through the plan, and moves such work forward wherever the job then ends no later.
 fn fill_waits(take first: Plan) -> Plan {
+  proved require rules.no_step_left_out(first.job, first.tasks)
+  claim is_whole_plan(result, old first.job, old first.shifts)
   claim result.end <= old first.end
 
   var best = first
