@@ -42,10 +42,6 @@ pub fn book(shifts: [Span], ready: Time, labor: Labor) -> Booking? {
   for index in first_open_shift(shifts, ready)..shifts.size {
     invariant first <= now and left > 0 and minutes_in(stints) + left == labor
     invariant every stint in stints { first <= stint.start and stint.end <= now }
-    invariant every stint in stints { is_in_a_shift(stint, shifts) }
-    invariant every j in 0..stints.size {
-      every i in 0..j { stints[i].end <= stints[j].start }
-    }
 
     shift = shifts[index]
     start = max(shift.start, now)

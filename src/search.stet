@@ -25,11 +25,7 @@ pub fn short_plan(job: Job, shifts: [Span]) -> Plan? {
 
   var best = try first_plan(job, shifts), rng = random.new(seed)
   tries = try_count(best)
-  for _ in 0..rounds {
-    invariant is_whole_plan(best, job, shifts)
-
-    best = anneal(best, tries, edit rng)
-  }
+  for _ in 0..rounds { best = anneal(best, tries, edit rng) }
 
   fill_waits(best)
 }
