@@ -167,7 +167,54 @@ fn Draft.calendar(self) -> Calendar {
   Calendar { first_day, hours: @hours, days_off: @days_off }
 }
 
+// Whether this is the step that was written, in a room of this humidity.
+spec fn Draft.gives_step(self, written: StepDraft, humidity: Humidity, step: Step) -> Bool {
+  step.labor == written.labor and match step.work {
+    :sand => written.coat is none
+    :coat(name, minutes) => {
+      written.coat == name
+        and @drying.get(unicode.name_key(name)) is some(entries)
+        and drying.is_drying_time(entries, humidity, minutes)
+    }
+  }
+}
+
+spec fn Draft.gives_room(self, written: RoomDraft, room: Room) -> Bool {
+  room.name == written.name
+    and room.steps.size == written.steps.size
+    and written.humidity is some(humidity)
+    and every at in 0..room.steps.size { @gives_step(written.steps[at], humidity, room.steps[at]) }
+}
+
+spec fn Draft.gives_rooms(self, job: Job) -> Bool {
+  job.rooms.size == @rooms.size
+    and every at in 0..@rooms.size { @gives_room(@rooms[at], job.rooms[at]) }
+}
+
+// Whether the room at `position` has a neighbor of this name.
+spec fn adjoins_by_name(job: Job, position: Int, name: Str) -> Bool {
+  0 <= position < job.neighbors.size and any other in job.neighbors[position] {
+    other < job.rooms.size and unicode.name_key(job.rooms[other].name) == unicode.name_key(name)
+  }
+}
+
+spec fn Draft.gives_doors(self, job: Job) -> Bool {
+  every at in 0..@rooms.size {
+    every door in @rooms[at].adjoins { adjoins_by_name(job, at, door.1) }
+  }
+}
+
+spec fn Draft.knows_positions(self) -> Bool {
+  every key, position in @room_positions {
+    position < @rooms.size and unicode.name_key(@rooms[position].name) == key
+  }
+}
+
 fn Draft.job(self) -> Job {
+  proved require @knows_positions()
+  claim if succeeds { @gives_rooms(result) }
+  claim if succeeds { @gives_doors(result) }
+
   if @rooms.is_empty() { fail missing("room") }
   var job = Job.new(@rooms.map(room => @finished_room(room)))
   for position, room in @rooms {
@@ -187,6 +234,8 @@ fn Draft.job(self) -> Job {
 }
 
 fn Draft.finished_room(self, room: RoomDraft) -> Room {
+  claim if succeeds { @gives_room(room, result) }
+
   humidity = room.humidity
     else fail BadFile { line: room.line, message: "\"{room.name}\" has no humidity" }
 
@@ -198,6 +247,8 @@ fn Draft.finished_room(self, room: RoomDraft) -> Room {
 }
 
 fn Draft.finished_step(self, step: StepDraft, humidity: Humidity) -> Step {
+  claim if succeeds { @gives_step(step, humidity, result) }
+
   name = step.coat else return Step { work: :sand, labor: step.labor }
   entries = @drying.get(unicode.name_key(name))
     else fail BadFile { line: step.line, message: "there's no dry line for \"{name}\"" }
