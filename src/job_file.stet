@@ -1,4 +1,6 @@
 // Reads the foreman's job file. README.md describes its lines.
+part job_file_rules
+
 import time { Date }
 import unicode
 import ./calendar { Calendar, Hours }
@@ -34,20 +36,47 @@ data Draft {
 }
 
 pub fn parse(bytes: [u8]) -> JobFile {
+  claim if succeeds {
+    words_by_line(bytes) returns lines
+      and any draft: Draft { draft.is_record_of(lines) and draft.gives(result) }
+  }
+
+  draft = read_lines(words_by_line(bytes))
+  JobFile { calendar: draft.calendar(), job: draft.job() }
+}
+
+fn words_by_line(bytes: [u8]) -> List<List<Str>> {
   text = bytes.utf8() else fail BadFile { line: none, message: "the job file isn't UTF-8 text" }
+  text.trim_prefix("\u{feff}").lines().map(line => line.words().list())
+}
+
+fn read_lines(lines: [List<Str>]) -> Draft {
+  claim if succeeds { result.is_record_of(lines) and result.knows_positions() }
+
   var draft = Draft {}
-  for index, line in text.trim_prefix("\u{feff}").lines() {
-    draft.read_line(index + 1, line.words().list()) catch mistake {
+  for index, words in lines {
+    invariant draft.has_lines(lines[..index])
+    invariant draft.has_only_steps_of(lines[..index])
+
+    draft.read_line(index + 1, words) catch mistake {
       fail BadFile { line: index + 1, message: mistake.message }
     }
   }
 
-  JobFile { calendar: draft.calendar(), job: draft.job() }
+  draft
 }
 
 fn mistake(message: Str) -> Mistake { Mistake { message } }
 
 fn Draft.read_line(edit self, line: Int, words: [Str]) {
+  claim if succeeds { @keeps(old self) and @has_line(line, words, @rooms.size - 1) }
+  claim if succeeds { @adds_only_step_of(old self, line, words) }
+  claim if succeeds {
+    @rooms.size == old @rooms.size + Int(begins_with(words, "room"))
+  }
+
+  claim if succeeds and (old self).knows_positions() { @knows_positions() }
+
   keyword = words.first() else return
   if keyword.starts_with("#") { return }
   rest = words[1..]
@@ -140,6 +169,11 @@ fn RoomDraft.read_humidity(edit self, words: [Str]) {
 }
 
 fn RoomDraft.read_adjoins(edit self, line: Int, names: Str) {
+  claim @keeps(old self) and @steps == old @steps
+  claim if succeeds {
+    every name in names.parts(',') { @has_door(name.trim()) }
+  }
+
   for name in names.split(',') {
     if name.is_blank() { fail mistake("write this as: adjoins Hall, Dining room") }
     @adjoins.push((line, name.trim()))
@@ -165,49 +199,6 @@ fn Draft.calendar(self) -> Calendar {
   first_day = @first_day else fail missing("start")
   if @hours.is_empty() { fail missing("hours") }
   Calendar { first_day, hours: @hours, days_off: @days_off }
-}
-
-// Whether this is the step that was written, in a room of this humidity.
-spec fn Draft.gives_step(self, written: StepDraft, humidity: Humidity, step: Step) -> Bool {
-  step.labor == written.labor and match step.work {
-    :sand => written.coat is none
-    :coat(name, minutes) => {
-      written.coat == name
-        and @drying.get(unicode.name_key(name)) is some(entries)
-        and drying.is_drying_time(entries, humidity, minutes)
-    }
-  }
-}
-
-spec fn Draft.gives_room(self, written: RoomDraft, room: Room) -> Bool {
-  room.name == written.name
-    and room.steps.size == written.steps.size
-    and written.humidity is some(humidity)
-    and every at in 0..room.steps.size { @gives_step(written.steps[at], humidity, room.steps[at]) }
-}
-
-spec fn Draft.gives_rooms(self, job: Job) -> Bool {
-  job.rooms.size == @rooms.size
-    and every at in 0..@rooms.size { @gives_room(@rooms[at], job.rooms[at]) }
-}
-
-// Whether the room at `position` has a neighbor of this name.
-spec fn adjoins_by_name(job: Job, position: Int, name: Str) -> Bool {
-  0 <= position < job.neighbors.size and any other in job.neighbors[position] {
-    other < job.rooms.size and unicode.name_key(job.rooms[other].name) == unicode.name_key(name)
-  }
-}
-
-spec fn Draft.gives_doors(self, job: Job) -> Bool {
-  every at in 0..@rooms.size {
-    every door in @rooms[at].adjoins { adjoins_by_name(job, at, door.1) }
-  }
-}
-
-spec fn Draft.knows_positions(self) -> Bool {
-  every key, position in @room_positions {
-    position < @rooms.size and unicode.name_key(@rooms[position].name) == key
-  }
 }
 
 fn Draft.job(self) -> Job {

@@ -1,0 +1,149 @@
+// What reading a job file has to give. Only claims use these rules.
+//
+// They come in two halves: the draft records the file's lines, and the job is what the draft says.
+// A line is a list of words.
+part of job_file
+
+spec fn begins_with(words: [Str], keyword: Str) -> Bool {
+  words.size > 0 and words[0].lower_ascii() == keyword
+}
+
+// The position of the room that these lines end in, or -1 if they have none.
+spec fn latest_room(lines: [List<Str>]) -> Int {
+  lines.count(words => begins_with(words, "room")) - 1
+}
+
+spec fn is_step_line(words: [Str]) -> Bool {
+  begins_with(words, "coat") or begins_with(words, "sand")
+}
+
+spec fn says_step(words: [Str], step: StepDraft) -> Bool {
+  words.size >= 2
+    and values.labor(words[words.size - 1]) returns labor
+    and step.labor == labor
+    and if step.coat is some(name) {
+      begins_with(words, "coat") and name == words[1..words.size - 1].join(" ")
+    } else {
+      begins_with(words, "sand")
+    }
+}
+
+spec fn RoomDraft.has_door(self, name: [u8]) -> Bool {
+  any door in @adjoins { door.1.bytes == name }
+}
+
+spec fn Draft.has_line(self, line: Int, words: [Str], room: Int) -> Bool {
+  is_in_a_room = 0 <= room < @rooms.size
+  if begins_with(words, "room") {
+    is_in_a_room and @rooms[room].name == words[1..].join(" ")
+  } else if begins_with(words, "humidity") {
+    is_in_a_room
+      and words.size == 2
+      and values.humidity(words[1]) returns humidity
+      and @rooms[room].humidity == humidity
+  } else if begins_with(words, "adjoins") {
+    is_in_a_room
+      and every name in words[1..].join(" ").parts(',') { @rooms[room].has_door(name.trim()) }
+  } else if is_step_line(words) {
+    is_in_a_room and any step in @rooms[room].steps { step.line == line }
+  } else {
+    true
+  }
+}
+
+// No line is lost, or given to the wrong room.
+spec fn Draft.has_lines(self, lines: [List<Str>]) -> Bool {
+  @rooms.size == latest_room(lines) + 1
+    and every at in 0..lines.size { @has_line(at + 1, lines[at], latest_room(lines[..at + 1])) }
+}
+
+// Each step is the one on a line of its own room, and they're in the file's order.
+spec fn Draft.has_only_steps_of(self, lines: [List<Str>]) -> Bool {
+  every room in 0..@rooms.size {
+    steps = @rooms[room].steps
+    every at in 0..steps.size {
+      line = steps[at].line
+      1 <= line <= lines.size
+        and latest_room(lines[..line]) == room
+        and says_step(lines[line - 1], steps[at])
+        and (at == 0 or steps[at - 1].line < line)
+    }
+  }
+}
+
+spec fn Draft.is_record_of(self, lines: [List<Str>]) -> Bool {
+  @has_lines(lines) and @has_only_steps_of(lines)
+}
+
+// A later line only adds to what's been read.
+spec fn Draft.keeps(self, earlier: Draft) -> Bool {
+  earlier.rooms.size <= @rooms.size
+    and every at in 0..earlier.rooms.size { @rooms[at].keeps(earlier.rooms[at]) }
+}
+
+spec fn RoomDraft.keeps(self, earlier: RoomDraft) -> Bool {
+  @name == earlier.name
+    and (earlier.humidity is none or @humidity == earlier.humidity)
+    and earlier.adjoins.is_prefix_of(@adjoins)
+    and earlier.steps.is_prefix_of(@steps)
+}
+
+// The only step that a line may add is its own, in the latest room.
+spec fn Draft.adds_only_step_of(self, earlier: Draft, line: Int, words: [Str]) -> Bool {
+  every room in 0..@rooms.size {
+    steps = @rooms[room].steps
+    had = if room < earlier.rooms.size { earlier.rooms[room].steps.size } else { 0 }
+    steps.size == had
+      or (steps.size == had + 1
+        and room == @rooms.size - 1
+        and steps[had].line == line
+        and says_step(words, steps[had]))
+  }
+}
+
+// Whether this is the step that was written, in a room of this humidity.
+spec fn Draft.gives_step(self, written: StepDraft, humidity: Humidity, step: Step) -> Bool {
+  step.labor == written.labor and match step.work {
+    :sand => written.coat is none
+    :coat(name, minutes) => {
+      written.coat == name
+        and @drying.get(unicode.name_key(name)) is some(entries)
+        and drying.is_drying_time(entries, humidity, minutes)
+    }
+  }
+}
+
+spec fn Draft.gives_room(self, written: RoomDraft, room: Room) -> Bool {
+  room.name == written.name
+    and room.steps.size == written.steps.size
+    and written.humidity is some(humidity)
+    and every at in 0..room.steps.size { @gives_step(written.steps[at], humidity, room.steps[at]) }
+}
+
+spec fn Draft.gives_rooms(self, job: Job) -> Bool {
+  job.rooms.size == @rooms.size
+    and every at in 0..@rooms.size { @gives_room(@rooms[at], job.rooms[at]) }
+}
+
+// Whether the room at `position` has a neighbor of this name.
+spec fn adjoins_by_name(job: Job, position: Int, name: Str) -> Bool {
+  0 <= position < job.neighbors.size and any other in job.neighbors[position] {
+    other < job.rooms.size and unicode.name_key(job.rooms[other].name) == unicode.name_key(name)
+  }
+}
+
+spec fn Draft.gives_doors(self, job: Job) -> Bool {
+  every at in 0..@rooms.size {
+    every door in @rooms[at].adjoins { adjoins_by_name(job, at, door.1) }
+  }
+}
+
+spec fn Draft.knows_positions(self) -> Bool {
+  every key, position in @room_positions {
+    position < @rooms.size and unicode.name_key(@rooms[position].name) == key
+  }
+}
+
+spec fn Draft.gives(self, file: JobFile) -> Bool {
+  @gives_rooms(file.job) and @gives_doors(file.job)
+}
