@@ -57,6 +57,9 @@ fn read_lines(lines: [List<Str>]) -> Draft {
   for index, words in lines {
     invariant draft.has_lines(lines[..index])
     invariant draft.has_only_steps_of(lines[..index])
+    invariant draft.has_only_humidities_of(lines[..index])
+    invariant draft.has_only_hours_of(lines[..index])
+    invariant draft.has_only_entries_of(lines[..index])
 
     draft.read_line(index + 1, words) catch mistake {
       fail BadFile { line: index + 1, message: mistake.message }
@@ -71,6 +74,9 @@ fn mistake(message: Str) -> Mistake { Mistake { message } }
 fn Draft.read_line(edit self, line: Int, words: [Str]) {
   claim if succeeds { @keeps(old self) and @has_line(line, words, @rooms.size - 1) }
   claim if succeeds { @adds_only_step_of(old self, line, words) }
+  claim if succeeds { @adds_only_humidity_of(old self, words) }
+  claim if succeeds { @adds_only_hours_of(old self, words) }
+  claim if succeeds { @adds_only_entries_of(old self, words) }
   claim if succeeds {
     @rooms.size == old @rooms.size + Int(begins_with(words, "room"))
   }
@@ -103,6 +109,8 @@ fn Draft.read_start(edit self, words: [Str]) {
 }
 
 fn Draft.read_hours(edit self, words: [Str]) {
+  claim every hours in @hours { (old @hours).has(hours) or says_hours(words, hours) }
+
   if words.size < 2 {
     fail mistake("write this as: hours mon-fri 07:00-12:00 12:30-15:30")
   }
@@ -129,21 +137,34 @@ fn Draft.read_days_off(edit self, words: [Str]) {
   for word in words { @days_off.add(values.date(word)) }
 }
 
-fn Draft.read_drying(edit self, words: [Str]) {
+data DryingLine { name: Text, entries: List<Entry> }
+
+fn drying_line(words: [Str]) -> DryingLine {
   usage = "write this as: dry tape 40% 12h, 60% 18h"
   name_size = words.find_where(word => word.ends_with("%")) else fail mistake(usage)
   if name_size == 0 { fail mistake(usage) }
-  name = words[..name_size].join(" ")
-  edit entries = @drying.get_or_insert(unicode.name_key(name), [])
   pairs = words[name_size..].join(" ")
-  for pair in pairs.split(',') {
+  entries = pairs.split(',').map(pair => {
     [percent, length] = pair.words().list() else fail mistake(usage)
-    humidity = values.humidity(percent)
-    if entries.any(entry => entry.humidity == humidity) {
-      fail mistake("\"{name}\" already has a drying time for {humidity}%")
+    Entry { humidity: values.humidity(percent), minutes: values.minutes(length) }
+  })
+
+  DryingLine { name: words[..name_size].join(" "), entries }
+}
+
+fn Draft.read_drying(edit self, words: [Str]) {
+  claim if succeeds { @has_drying_line(words) }
+
+  row = drying_line(words)
+  edit entries = @drying.get_or_insert(unicode.name_key(row.name), [])
+  for at, entry in row.entries {
+    invariant every done in row.entries[..at] { entries.has(done) }
+
+    if entries.any(other => other.humidity == entry.humidity) {
+      fail mistake("\"{row.name}\" already has a drying time for {entry.humidity}%")
     }
 
-    entries.push(Entry { humidity, minutes: values.minutes(length) })
+    entries.push(entry)
   }
 }
 
@@ -169,7 +190,7 @@ fn RoomDraft.read_humidity(edit self, words: [Str]) {
 }
 
 fn RoomDraft.read_adjoins(edit self, line: Int, names: Str) {
-  claim @keeps(old self) and @steps == old @steps
+  claim @keeps(old self) and @steps == old @steps and @humidity == old @humidity
   claim if succeeds {
     every name in names.parts(',') { @has_door(name.trim()) }
   }

@@ -1,7 +1,8 @@
 // What reading a job file has to give. Only claims use these rules.
 //
 // They come in two halves: the draft records the file's lines, and the job is what the draft says.
-// A line is a list of words.
+// A line is a list of words. The rules share the code that reads one value, such as 1h30m, so they
+// say where each value goes, and not that it's read correctly.
 part of job_file
 
 spec fn begins_with(words: [Str], keyword: Str) -> Bool {
@@ -28,8 +29,34 @@ spec fn says_step(words: [Str], step: StepDraft) -> Bool {
     }
 }
 
+// These words come after the keyword, as in: mon-fri 07:00-12:00 12:30-15:30
+spec fn says_hours(words: [Str], hours: Hours) -> Bool {
+  words.size >= 2
+    and values.weekdays(words[0]) returns weekdays
+    and weekdays.has(hours.weekday)
+    and any word in words[1..] {
+      values.clock_range(word) returns range and range.0 == hours.start and range.1 == hours.end
+    }
+}
+
+spec fn says_entry(words: [Str], key: Str, entry: Entry) -> Bool {
+  begins_with(words, "dry")
+    and drying_line(words[1..]) returns row
+    and unicode.name_key(row.name) == key
+    and row.entries.has(entry)
+}
+
 spec fn RoomDraft.has_door(self, name: [u8]) -> Bool {
   any door in @adjoins { door.1.bytes == name }
+}
+
+spec fn Draft.has_entry(self, key: Str, entry: Entry) -> Bool {
+  @drying.get(key) is some(entries) and entries.has(entry)
+}
+
+spec fn Draft.has_drying_line(self, words: [Str]) -> Bool {
+  drying_line(words) returns row
+    and every entry in row.entries { @has_entry(unicode.name_key(row.name), entry) }
 }
 
 spec fn Draft.has_line(self, line: Int, words: [Str], room: Int) -> Bool {
@@ -46,6 +73,12 @@ spec fn Draft.has_line(self, line: Int, words: [Str], room: Int) -> Bool {
       and every name in words[1..].join(" ").parts(',') { @rooms[room].has_door(name.trim()) }
   } else if is_step_line(words) {
     is_in_a_room and any step in @rooms[room].steps { step.line == line }
+  } else if begins_with(words, "start") {
+    words.size == 2 and values.date(words[1]) returns date and @first_day == date
+  } else if begins_with(words, "off") {
+    every word in words[1..] { values.date(word) returns date and @days_off.has(date) }
+  } else if begins_with(words, "dry") {
+    @has_drying_line(words[1..])
   } else {
     true
   }
@@ -71,13 +104,47 @@ spec fn Draft.has_only_steps_of(self, lines: [List<Str>]) -> Bool {
   }
 }
 
-spec fn Draft.is_record_of(self, lines: [List<Str>]) -> Bool {
-  @has_lines(lines) and @has_only_steps_of(lines)
+// No room is given a humidity by default.
+spec fn Draft.has_only_humidities_of(self, lines: [List<Str>]) -> Bool {
+  every room in 0..@rooms.size {
+    @rooms[room].humidity is none or any at in 0..lines.size {
+      begins_with(lines[at], "humidity") and latest_room(lines[..at + 1]) == room
+    }
+  }
 }
 
-// A later line only adds to what's been read.
+spec fn Draft.has_only_hours_of(self, lines: [List<Str>]) -> Bool {
+  every hours in @hours {
+    any words in lines {
+      begins_with(words, "hours") and says_hours(words[1..], hours)
+    }
+  }
+}
+
+spec fn Draft.has_only_entries_of(self, lines: [List<Str>]) -> Bool {
+  every key, entries in @drying {
+    every entry in entries {
+      any words in lines { says_entry(words, key, entry) }
+    }
+  }
+}
+
+spec fn Draft.is_record_of(self, lines: [List<Str>]) -> Bool {
+  @has_lines(lines)
+    and @has_only_steps_of(lines)
+    and @has_only_humidities_of(lines)
+    and @has_only_hours_of(lines)
+    and @has_only_entries_of(lines)
+}
+
+// The next few say what reading one line may do. To begin with, it loses nothing.
 spec fn Draft.keeps(self, earlier: Draft) -> Bool {
-  earlier.rooms.size <= @rooms.size
+  (earlier.first_day is none or @first_day == earlier.first_day)
+    and (every date in earlier.days_off { @days_off.has(date) })
+    and (every key, entries in earlier.drying {
+      every entry in entries { @has_entry(key, entry) }
+    })
+    and earlier.rooms.size <= @rooms.size
     and every at in 0..earlier.rooms.size { @rooms[at].keeps(earlier.rooms[at]) }
 }
 
@@ -101,7 +168,29 @@ spec fn Draft.adds_only_step_of(self, earlier: Draft, line: Int, words: [Str]) -
   }
 }
 
-// Whether this is the step that was written, in a room of this humidity.
+spec fn Draft.adds_only_humidity_of(self, earlier: Draft, words: [Str]) -> Bool {
+  every room in 0..@rooms.size {
+    @rooms[room].humidity is none
+      or (room < earlier.rooms.size and earlier.rooms[room].humidity is not none)
+      or (room == @rooms.size - 1 and begins_with(words, "humidity"))
+  }
+}
+
+spec fn Draft.adds_only_hours_of(self, earlier: Draft, words: [Str]) -> Bool {
+  every hours in @hours {
+    earlier.hours.has(hours) or (begins_with(words, "hours") and says_hours(words[1..], hours))
+  }
+}
+
+spec fn Draft.adds_only_entries_of(self, earlier: Draft, words: [Str]) -> Bool {
+  every key, entries in @drying {
+    every entry in entries {
+      earlier.has_entry(key, entry) or says_entry(words, key, entry)
+    }
+  }
+}
+
+// The rest say what a draft gives. This is the step that was written, in a room of this humidity.
 spec fn Draft.gives_step(self, written: StepDraft, humidity: Humidity, step: Step) -> Bool {
   step.labor == written.labor and match step.work {
     :sand => written.coat is none
@@ -145,5 +234,9 @@ spec fn Draft.knows_positions(self) -> Bool {
 }
 
 spec fn Draft.gives(self, file: JobFile) -> Bool {
-  @gives_rooms(file.job) and @gives_doors(file.job)
+  @gives_rooms(file.job)
+    and @gives_doors(file.job)
+    and @first_day == file.calendar.first_day
+    and @hours == file.calendar.hours
+    and identical(@days_off, file.calendar.days_off)
 }
