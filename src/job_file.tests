@@ -1,3 +1,6 @@
+import random
+import ./units { Minutes }
+
 const header = """
   start 2027-01-11
   hours mon-tue 07:00-12:00 12:30-15:30
@@ -40,6 +43,95 @@ test "a file becomes a job and a calendar" {
     == [(:monday, 420, 720), (:monday, 750, 930), (:tuesday, 420, 720), (:tuesday, 750, 930)]
 }
 
+// A table may have entries at 20%, 40%, 60% and 80%, and its times needn't rise.
+type MadeUpTable = [Minutes?; 4]
+type MadeUpWork = tape | hot_mud | sand
+data MadeUpStep { work: MadeUpWork, labor: Labor }
+type MadeUpSteps = List<MadeUpStep> where 1 <= it.size <= 4
+type Tenths = Int where 1 <= it <= 9
+data MadeUpRoom { tenths: Tenths, steps: MadeUpSteps, adjoins: [Bool; 3] }
+
+const room_names = ["Den", "Main hall", "Küche"]
+const coat_names = ["tape", "hot mud"]
+
+// Looks up and then down from the humidity, as a foreman would with a finger on the table.
+fn time_by_hand(times: MadeUpTable, humidity: Int) -> Minutes? {
+  var above: Minutes? = none, below: Minutes? = none
+  for at, minutes in times {
+    if (at + 1) * 20 >= humidity { above = above else minutes }
+    if (at + 1) * 20 <= humidity { below = minutes else below }
+  }
+
+  max(try above, below else 0)
+}
+
+// Each line of the table may be anywhere in the file, and a room's other lines among its steps.
+fn written(rooms: [MadeUpRoom; 3], tables: [MadeUpTable; 2], seed: Int) -> Text {
+  var rng = random.new(seed), lines: List<Text> = ["start 2027-01-11", "hours mon 07:00-08:00"]
+  for at, room in rooms {
+    var own = room.steps.map(step => match step.work {
+      :sand => "sand {step.labor}m"
+      else => "coat {coat_names[Int(step.work)]} {step.labor}m"
+    })
+
+    own.insert(rng.below(own.size + 1), "Humidity {room.tenths * 10}%")
+    names = [0, 1, 2]
+      .filter(other => other != at and room.adjoins[other])
+      .map(other => unicode.upper(room_names[other]))
+    for some_names in names.chunks(rng.between(1, 2)) {
+      own.insert(rng.below(own.size + 1), "ADJOINS {some_names.join(" ,  ")}")
+    }
+
+    lines += ["room {room_names[at]}"] + own
+  }
+
+  for coat, times in tables {
+    var entries = List<Text>()
+    for at, time in times {
+      if time is some(minutes) { entries.push("{(at + 1) * 20}% {minutes}m") }
+    }
+
+    rng.shuffle(edit entries)
+    for pairs in entries.chunks(rng.between(1, 4)) {
+      line = "dry {coat_names[coat].upper_ascii()} {pairs.join(", ")}"
+      lines.insert(rng.below(lines.size + 1), line)
+    }
+  }
+
+  lines.join("\n")
+}
+
+test "a job reads back as it's written, unless its table falls short" (
+  rooms: [MadeUpRoom; 3],
+  tables: [MadeUpTable; 2],
+  seed: Int,
+) {
+  text = written(rooms, tables, seed)
+  var expected = List<Room>()
+  for at, room in rooms {
+    var steps = List<Step>()
+    for step in room.steps {
+      if step.work is :sand {
+        steps.push(Step { work: :sand, labor: step.labor })
+      } else if time_by_hand(tables[Int(step.work)], room.tenths * 10) is some(minutes) {
+        steps.push(Step { work: :coat(coat_names[Int(step.work)], minutes), labor: step.labor })
+      } else {
+        expect parse(text) fails BadFile { .. }
+        return
+      }
+    }
+
+    expected.push(Room { name: room_names[at], steps })
+  }
+
+  job = parse(text).job
+  expect job.rooms == expected
+  for a in 0..3 {
+    expect job.neighbors[a].sorted()
+      == [0, 1, 2].filter(b => a != b and (rooms[a].adjoins[b] or rooms[b].adjoins[a]))
+  }
+}
+
 // Returns what's wrong with a file that has these lines from line 4 on.
 fn problem(lines: Str) -> Text {
   _ = parse(header + lines) catch bad { return "{bad.line else 0}: {bad.message}" }
@@ -54,6 +146,8 @@ test "a mistake in the calendar or the table is reported with its line" {
   expect problem("dry Tape 60% 1h") == `4: "Tape" already has a drying time for 60%`
   expect problem(each("dry 60% 1h", "dry fill", "dry fill 60%", "dry fill 40% 1h 60% 2h"))
     == "4: write this as: dry tape 40% 12h, 60% 18h"
+  expect problem("dry fill 40% 1h, 40% 2h") == `4: "fill" already has a drying time for 40%`
+  expect problem("off") == "4: write this as: off 2027-01-18"
   expect problem("\npaint").starts_with(`5: "paint" isn't one of`)
 }
 
@@ -64,6 +158,10 @@ test "a mistake in a room is reported with its line" {
   expect problem("room A\nsand 1h") == `4: "A" has no humidity`
   expect problem("room A\nhumidity 5%") == `4: "A" has no coats or sanding`
   expect problem("room A, B") == "4: a room's name can't have a comma"
+  expect problem("room") == "4: write this as: room Kitchen"
+  expect problem(room + each("adjoins", "adjoins A,"))
+    == "7: write this as: adjoins Hall, Dining room"
+  expect problem(room + each("sand", "sand 1h 30m")) == "7: write this as: sand 45m"
   expect problem(room + "room a") == `7: there's already a room named "a"`
   expect problem(room + "humidity 5%") == `7: "A" already has a humidity`
   expect problem(room + "adjoins B") == `7: there's no room named "B"`
