@@ -1,7 +1,7 @@
 // Turns the crew's weekly hours into shifts in real time, and back into the times on the wall.
 import time { Date, TimeOfDay }
 import zone { LocalTime, Zone }
-import ./units { Span, Time }
+import ./units { Span, Time, are_in_order }
 
 pub const minutes_per_day = 24 * 60
 pub type MinuteOfDay = Int where 0 <= it <= minutes_per_day
@@ -22,31 +22,114 @@ pub fn Calendar.is_working_day(self, date: Date) -> Bool {
   not @days_off.has(date) and @hours.any(hours => hours.weekday == weekday_of(date))
 }
 
-// Returns the shifts of the first `days` days in order, leaving out any after the last Time.
+// What the clock on the wall shows at a real second. Both count from the start of 1970.
+pub spec fn wall_second(local: Zone, second: Int) -> Int {
+  if Moment.checked_from_seconds(second) is some(moment) {
+    second + local.offset_at(moment).seconds
+  } else {
+    second
+  }
+}
+
+// Whether the crew may work while the wall clock shows this. 1 January 1970 was a Thursday.
+spec fn Calendar.allows(self, wall: Int) -> Bool {
+  day = wall.floor_div(86_400)
+  day >= time.epoch_day(@first_day)
+    and (every off in @days_off { time.epoch_day(off) != day })
+    and any hours in @hours {
+      Int(hours.weekday) == (day + Int(Weekday.thursday)).floor_mod(7)
+        and hours.start * 60 <= wall - day * 86_400 < hours.end * 60
+    }
+}
+
+pub spec fn Calendar.is_working_time(self, local: Zone, span: Span) -> Bool {
+  every second in span.start * 60..span.end * 60 { @allows(wall_second(local, second)) }
+}
+
+// Returns the shifts of the first `days` days, leaving out any after the last Time.
 pub fn Calendar.shifts(self, local: Zone, days: Size) -> List<Span> {
+  claim are_in_order(result)
+  claim every shift in result { @is_working_time(local, shift) }
+
   in_order = @hours.sorted_by(hours => hours.start)
   var shifts = List<Span>()
   for offset in 0..days {
+    invariant every shift in shifts { @is_working_time(local, shift) }
+
     date = @first_day.plus_days(offset) else break
+    proof time.date_round_trip_from_day(time.epoch_day(@first_day) + offset)
     if not @is_working_day(date) { continue }
     for hours in in_order {
-      if hours.weekday == weekday_of(date) and shift_on(date, hours, local) is some(shift) {
-        shifts.push(shift)
-      }
+      invariant every shift in shifts { @is_working_time(local, shift) }
+
+      if hours.weekday != weekday_of(date) { continue }
+      proof @allows_its_hours(date, hours)
+      if shift_on(date, hours, local, shifts.last()?.end) is some(shift) { shifts.push(shift) }
     }
   }
 
   shifts
 }
 
+spec fn Hours.cover(self, date: Date, wall: Int) -> Bool {
+  @start * 60 <= wall - time.epoch_day(date) * 86_400 < @end * 60
+}
+
+proof fn Calendar.allows_its_hours(self, date: Date, hours: Hours) {
+  require time.epoch_day(date) >= time.epoch_day(@first_day) and not @days_off.has(date)
+  require @hours.has(hours) and hours.weekday == weekday_of(date)
+  claim every wall: Int {
+    if hours.cover(date, wall) { @allows(wall) }
+  }
+
+  time.epoch_day_round_trip(date)
+  prove every off in @days_off { time.epoch_day(off) != time.epoch_day(date) } by {
+    time.epoch_day_round_trip(off)
+  }
+
+  prove Int(hours.weekday) == (time.epoch_day(date) + Int(Weekday.thursday)).floor_mod(7)
+  prove every wall: Int {
+    if hours.cover(date, wall) { wall.floor_div(86_400) == time.epoch_day(date) }
+  }
+}
+
 // If a change of the clocks leaves it unclear when a shift starts or ends, it gets the later start
 // and the earlier end, so that it's never outside the hours.
-fn shift_on(date: Date, hours: Hours, local: Zone) -> Span? {
+fn shift_on(date: Date, hours: Hours, local: Zone, previous_end: Time?) -> Span? {
+  claim if result is some(shift) and previous_end is some(end) { end <= shift.start }
+  claim if result is some(shift) {
+    every second in shift.start * 60..shift.end * 60 {
+      hours.cover(date, wall_second(local, second))
+    }
+  }
+
   (_, latest_start) = try readings(date, hours.start, local)
   (earliest_end, _) = try readings(date, hours.end, local)
-  start = try Time.of(latest_start.seconds().ceil_div(60))
-  end = try Time.of(earliest_end.seconds().floor_div(60))
+  opening = try Time.of(latest_start.seconds().ceil_div(60))
+  start = max(opening, previous_end else opening)
+  closing = min(earliest_end.seconds(), first_second_outside(date, hours, start, local))
+  end = try Time.of(closing.floor_div(60))
   if start < end { Span { start, end } } else { none }
+}
+
+// Follows the wall clock from `start`, and returns the real second when it first leaves the hours.
+// A shift's two ends don't settle that, since the clocks could jump out of the hours and back.
+fn first_second_outside(date: Date, hours: Hours, start: Time, local: Zone) -> Int {
+  claim every second in start * 60..result { hours.cover(date, wall_second(local, second)) }
+
+  midnight = date.start_of_day().seconds()
+  var now: Int = start * 60
+  loop {
+    invariant every second in start * 60..now { hours.cover(date, wall_second(local, second)) }
+
+    moment = Moment.from_seconds(now)
+    clock = now + local.offset_at(moment).seconds - midnight
+    if not (hours.start * 60 <= clock < hours.end * 60) { return now }
+    closing = now + hours.end * 60 - clock
+    change = local.next_change(moment) else return closing
+    now = change.micros().ceil_div(1_000_000)
+    if now >= closing { return closing }
+  }
 }
 
 // Returns the earliest and the latest moment that a time on the wall could mean.

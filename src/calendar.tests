@@ -56,7 +56,69 @@ test "a shift that starts or ends as the clocks change stays inside the hours" {
   expect sunday_shifts("2027-11-07", 0, 1440) == ["2027-11-07 04:00 +1500"]
 }
 
+test "a shift stops if the clocks jump out of its hours and back" {
+  // On 10 April these clocks go from 02:00 to 03:00, and ten minutes later to 02:10.
+  local = try zone.parse_posix("AAA0BBB,J100/2,J100/3:10")
+  hours: List<Hours> = [Hours { weekday: :saturday, start: 0, end: 150 }]
+  expect in_utc(Calendar { first_day: date("2027-04-10"), hours }.shifts(local, 1))
+    == ["2027-04-10 00:00 +120"]
+}
+
 test "shifts reach both ends of the calendar" {
   expect Calendar { first_day: date("0000-01-01"), hours: week }.shifts(new_york(), 3).size == 3
   expect Calendar { first_day: date("9999-12-19"), hours: week }.shifts(new_york(), 99).size == 2
+}
+
+// Zones, each with a date to look around. All but the first two change their clocks that day.
+table Place        | rule: Str                          | change: Str {
+  utc              | "UTC0"                             | "2028-02-29"
+  kathmandu        | "NPT-5:45"                         | "1970-01-01"
+  new_york_spring  | "EST5EDT,M3.2.0,M11.1.0"           | "2027-03-14"
+  new_york_fall    | "EST5EDT,M3.2.0,M11.1.0"           | "2027-11-07"
+  havana_spring    | "CST5CDT,M3.2.0/0,M11.1.0/1"       | "2027-03-14"
+  havana_fall      | "CST5CDT,M3.2.0/0,M11.1.0/1"       | "2027-11-07"
+  santiago_fall    | "CLT4CLST,M9.1.6/24,M4.1.6/24"     | "2027-04-03"
+  nuuk_spring      | "WGT2WGST,M3.5.0/-1,M10.5.0/0"     | "2027-03-27"
+  lord_howe_spring | "LHST-10:30LHDT-11,M10.1.0,M4.1.0" | "2027-10-03"
+  lord_howe_fall   | "LHST-10:30LHDT-11,M10.1.0,M4.1.0" | "2027-04-04"
+}
+
+type HalfHours = Int where 0 <= it <= 48
+type DayOfJob = Int where 0 <= it < 9
+
+test "the shifts are all of the hours, less an hour at most around a change of the clocks" (
+  place: Place,
+  ranges: List<(Weekday, HalfHours, HalfHours)>,
+  days_before_change: DayOfJob,
+  offs: [DayOfJob?; 2],
+) {
+  var hours = List<Hours>()
+  for (weekday, a, b) in ranges {
+    if a == b { continue }
+    range = Hours { weekday, start: min(a, b) * 30, end: max(a, b) * 30 }
+    if not hours.any(other => other.overlaps(range)) { hours.push(range) }
+  }
+
+  local = try zone.parse_posix(place.rule)
+  first_day = try date(place.change).plus_days(-days_before_change)
+  days_off = Set.of(offs.filter_map(off => first_day.plus_days(try off)))
+  shifts = Calendar { first_day, hours, days_off }.shifts(local, 9)
+  expect every at in 1..shifts.size { shifts[at - 1].end <= shifts[at].start }
+
+  for quarter in -96..10 * 96 {
+    moment = first_day.start_of_day() + 15m * quarter
+    wall = local.to_local(moment)
+    is_allowed = 0 <= wall.date.day_number() - first_day.day_number() < 9
+      and not days_off.has(wall.date)
+      and hours.any(range => {
+        range.weekday.name == local.format("%A", moment).lower_ascii()
+          and range.start <= wall.time.hour * 60 + wall.time.minute < range.end
+      })
+
+    if shifts.any(shift => shift.start * 60 <= moment.seconds() < shift.end * 60) {
+      expect is_allowed
+    } else if local.offset_at(moment - 1h) == local.offset_at(moment + 1h) {
+      expect not is_allowed
+    }
+  }
 }

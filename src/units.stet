@@ -16,4 +16,10 @@ pub data Span { start: Time, end: Time } where start < end
 
 pub fn Span.minutes(self) -> Int { @end - @start }
 
+pub spec fn are_in_order(spans: [Span]) -> Bool {
+  every j in 0..spans.size {
+    every i in 0..j { spans[i].end <= spans[j].start }
+  }
+}
+
 expect "{Moment.from_seconds(last_minute * 60)}".starts_with("9999-12-25T00:00")
