@@ -1,5 +1,5 @@
 // Fits one step's labor into the crew's shifts.
-import ./units { Labor, Span, Time }
+import ./units { Labor, Span, Time, are_in_order }
 
 // The time that one step takes. It has a stint for each shift that it's in.
 pub type Booking {
@@ -9,9 +9,8 @@ pub type Booking {
 }
   claim @start < @end
   claim every stint in @stints { @start <= stint.start and stint.end <= @end }
-  claim every j in 0..@stints.size {
-    every i in 0..j { @stints[i].end <= @stints[j].start }
-  }
+  claim are_in_order(@stints)
+  claim @stints.size > 0 and @stints[0].start == @start and @stints[@stints.size - 1].end == @end
 
 pub spec fn minutes_in(stints: [Span]) -> Int { stints.sum(stint => stint.end - stint.start) }
 
@@ -19,22 +18,46 @@ pub spec fn is_in_a_shift(stint: Span, shifts: [Span]) -> Bool {
   any shift in shifts { shift.start <= stint.start and stint.end <= shift.end }
 }
 
-// Returns the position of the first shift that has time left at `ready`. Shifts come in order.
+spec fn minutes_from(shifts: [Span], ready: Int) -> Int {
+  shifts.sum(shift => max(0, shift.end - max(shift.start, ready)))
+}
+
+// Whether one of the stints takes all that the shift has between two times.
+spec fn is_filled(shift: Span, from: Int, to: Int, stints: [Span]) -> Bool {
+  start = max(shift.start, from)
+  end = min(shift.end, to)
+  start >= end or any stint in stints { stint.start == start and stint.end == end }
+}
+
+// Returns the position of the first shift that has time left at `ready`.
 fn first_open_shift(shifts: [Span], ready: Time) -> Size {
+  proved require are_in_order(shifts)
+  claim result <= shifts.size
+  claim every at in 0..shifts.size { (shifts[at].end <= ready) == (at < result) }
+
   shifts.partition_point(shift => shift.end <= ready)
 }
 
 // Returns the first working minute from `ready` on, or none if the shifts have run out.
 pub fn earliest_start(shifts: [Span], ready: Time) -> Time? {
+  proved require are_in_order(shifts)
+
   max((try shifts.get(first_open_shift(shifts, ready))).start, ready)
 }
 
 // Books the first working minutes from `ready` on, or returns none if the shifts run out.
 pub fn book(shifts: [Span], ready: Time, labor: Labor) -> Booking? {
+  proved require are_in_order(shifts)
+  claim (result is none) == (minutes_from(shifts, ready) < labor)
   claim if result is some(booking) {
     ready <= booking.start
       and minutes_in(booking.stints) == labor
       and every stint in booking.stints { is_in_a_shift(stint, shifts) }
+  }
+
+  // No working minute is passed over.
+  claim if result is some(booking) {
+    every shift in shifts { is_filled(shift, ready, booking.end, booking.stints) }
   }
 
   first = try earliest_start(shifts, ready)
@@ -42,6 +65,19 @@ pub fn book(shifts: [Span], ready: Time, labor: Labor) -> Booking? {
   for index in first_open_shift(shifts, ready)..shifts.size {
     invariant first <= now and left > 0 and minutes_in(stints) + left == labor
     invariant every stint in stints { first <= stint.start and stint.end <= now }
+
+    invariant every shift in shifts[..index] {
+      is_filled(shift, ready, shift.end, stints) and shift.end <= now
+    }
+
+    invariant minutes_from(shifts[..index], ready) + left == labor
+    invariant index == shifts.size
+      or max(shifts[index].start, now) == max(shifts[index].start, ready)
+    invariant if stints.size == 0 {
+      now == first and index == first_open_shift(shifts, ready)
+    } else {
+      stints[0].start == first
+    }
 
     shift = shifts[index]
     start = max(shift.start, now)

@@ -3,7 +3,7 @@
 import ./booking
 import ./job { Job }
 import ./rules { Task }
-import ./units { Span, Time }
+import ./units { Span, Time, are_in_order }
 
 data Progress { steps_done: Size, dry_at: Time }
 
@@ -21,7 +21,11 @@ pub type Plan {
   claim rules.tasks_get_their_labor(@job, @tasks)
   claim rules.no_step_twice(@tasks)
 
+  // Booking and printing both rely on this.
+  claim are_in_order(@shifts)
+
   // `end` and `progress` sum up the tasks.
+  claim @tasks.size == 0 or @tasks[@tasks.size - 1].time.end == @end
   claim @progress.size == @job.rooms.size
   claim every task in @tasks {
     task.time.end <= @end
@@ -34,6 +38,8 @@ pub type Plan {
   }
 
 pub fn Plan.new(job: Job, shifts: [Span], start: Time) -> Plan {
+  proved require are_in_order(shifts)
+
   progress = List.filled(job.rooms.size, Progress { steps_done: 0, dry_at: start })
   Plan { job, shifts, tasks: [], end: start, progress }
 }

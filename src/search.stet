@@ -4,7 +4,7 @@ import ./booking
 import ./job { Job }
 import ./plan { Plan }
 import ./rules
-import ./units { Span, Time }
+import ./units { Span, Time, are_in_order }
 
 // The search counts its work and has a fixed seed, so a job gets the same plan on any machine.
 // This is about how many steps it may lay out, which takes a second or two.
@@ -21,6 +21,7 @@ spec fn is_whole_plan(plan: Plan, job: Job, shifts: [Span]) -> Bool {
 
 // Returns the shortest plan that it finds, or none if its first try doesn't fit in the shifts.
 pub fn short_plan(job: Job, shifts: [Span]) -> Plan? {
+  proved require are_in_order(shifts)
   claim if result is some(plan) { is_whole_plan(plan, job, shifts) }
 
   var best = try first_plan(job, shifts), rng = random.new(seed)
@@ -33,6 +34,7 @@ pub fn short_plan(job: Job, shifts: [Span]) -> Plan? {
 // Plans as a foreman would by eye. Whenever the crew is free, it goes to the room that's ready and
 // has the most labor and drying still ahead of it. Returns none if the shifts run out.
 fn first_plan(job: Job, shifts: [Span]) -> Plan? {
+  proved require are_in_order(shifts)
   claim if result is some(plan) { is_whole_plan(plan, job, shifts) }
 
   var plan = Plan.new(job, shifts, (try shifts.first()).start)
@@ -64,6 +66,7 @@ fn openings(plan: Plan) -> List<Opening> {
 
 // Lays out a step for each time that a room is in `order`. Returns none if the shifts run out.
 fn lay_out(job: Job, shifts: [Span], order: [Size]) -> Plan? {
+  proved require are_in_order(shifts)
   claim if result is some(plan) { is_whole_plan(plan, job, shifts) }
 
   var plan = Plan.new(job, shifts, (try shifts.first()).start)
