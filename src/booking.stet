@@ -90,3 +90,26 @@ pub fn book(shifts: [Span], ready: Time, labor: Labor) -> Booking? {
 
   none
 }
+
+// Returns the parts of the shifts that lie between two times.
+pub fn working_time(shifts: [Span], from: Time, to: Time) -> List<Span> {
+  proved require are_in_order(shifts)
+  claim are_in_order(result)
+  claim every span in result {
+    from <= span.start and span.end <= to and is_in_a_shift(span, shifts)
+  }
+
+  claim every shift in shifts { is_filled(shift, from, to, result) }
+
+  var spans = List<Span>()
+  for index in first_open_shift(shifts, from)..shifts.size {
+    invariant every shift in shifts[..index] { is_filled(shift, from, to, spans) }
+    invariant every span in spans { index > 0 and span.end <= shifts[index - 1].end }
+
+    start = max(shifts[index].start, from)
+    if start >= to { break }
+    spans.push(Span { start, end: min(shifts[index].end, to) })
+  }
+
+  spans
+}

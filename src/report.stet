@@ -5,38 +5,79 @@ import zone { Zone }
 import ./calendar { MinuteOfDay, wall_time }
 import ./plan { Plan }
 import ./rules { Task }
-import ./units { Span, Time }
+import ./timetable { Row }
+import ./units { Time }
 import ./values { clock_text, minutes_text }
 
-// A stretch of one shift, and the columns that say what the crew does in it.
-data Row { span: Span, activity: List<Text> }
+// The first `count` lines, each indented below its heading.
+spec fn listing(headings: [Text], lines: [Str], count: Int) -> [u8] {
+  if not (0 < count <= min(headings.size, lines.size)) { return [] }
+  listing(headings, lines, count - 1) + "{headings[count - 1]}  {lines[count - 1]}\n".bytes
+}
 
 pub fn text(plan: Plan, local: Zone) -> Text {
   // A Plan keeps the other rules by itself.
   proved require rules.no_step_left_out(plan.job, plan.tasks)
-
-  rows = with_waits(plan.tasks.flat_map(task => task_rows(plan, task, local)), plan.shifts)
-  table = unicode.format_table(rows.map(row => row.cells(local)), [:left, :right])
-  var out = "", day: Date? = none
-  for index, line in table.lines() {
-    date = wall_time(rows[index].span.start, local).date
-    if date != day {
-      if day is not none { out.add("\n") }
-      out.add("{date_text(date)}\n")
-      day = date
-    }
-
-    out.add("  {line}\n")
+  claim any rows: List<Row> {
+    timetable.shows_plan(rows, plan) and result == rows_text(plan, rows, local)
   }
 
-  labor = plan.job.labor()
-  waiting = rows.sum(row => row.span.minutes()) - labor
-  out.add("\nWork ends {time_text(plan.end, local)}, ")
-  out.add("after {minutes_text(labor)} of labor and {minutes_text(waiting)} of waiting.\n")
-  out
+  rows_text(plan, timetable.rows(plan), local)
 }
 
-fn task_rows(plan: Plan, task: Task, local: Zone) -> List<Row> {
+fn rows_text(plan: Plan, rows: [Row], local: Zone) -> Text {
+  // Every row's line is printed once, in order, and then only the summary.
+  claim aligned(plan, rows, local).lines().size == rows.size
+  claim day_headings(rows, local).size == rows.size
+  claim result.bytes
+    == listing(day_headings(rows, local), aligned(plan, rows, local).lines(), rows.size)
+      + summary(plan, rows, local).bytes
+
+  headings = day_headings(rows, local)
+  lines = aligned(plan, rows, local).lines()
+  if lines.size != rows.size { panic("a table has a line for each row") }
+  var out = ""
+  for at, line in lines {
+    invariant out.bytes == listing(headings, lines, at)
+
+    out.add("{headings[at]}  {line}\n")
+  }
+
+  out + summary(plan, rows, local)
+}
+
+// Returns what goes above each row, which is nothing unless it's the first of its day.
+fn day_headings(rows: [Row], local: Zone) -> List<Text> {
+  dates = rows.map(row => wall_time(row.span.start, local).date)
+  List.filled_by(rows.size, at => {
+    if at == 0 { return "{date_text(dates[at])}\n" }
+    if dates[at] == dates[at - 1] { "" } else { "\n{date_text(dates[at])}\n" }
+  })
+}
+
+fn summary(plan: Plan, rows: [Row], local: Zone) -> Text {
+  labor = plan.job.labor()
+  waiting = rows.sum(row => row.span.minutes()) - labor
+  "\nWork ends {time_text(plan.end, local)}, "
+    + "after {minutes_text(labor)} of labor and {minutes_text(waiting)} of waiting.\n"
+}
+
+// Returns a line for each row.
+fn aligned(plan: Plan, rows: [Row], local: Zone) -> Text {
+  unicode.format_table(rows.map(row => cells(plan, row, local)), [:left, :right])
+}
+
+fn cells(plan: Plan, row: Row, local: Zone) -> List<Text> {
+  start = clock_text(minute_of_day(row.span.start, local))
+  end = minute_of_day(row.span.end, local)
+  hours = "{start}-{clock_text(if end == 0 { calendar.minutes_per_day } else { end })}"
+  [hours, minutes_text(row.span.minutes())] + match row.activity {
+    :wait => ["(wait)"]
+    :work(task, part) => work_cells(plan, plan.tasks[task], part, local)
+  }
+}
+
+fn work_cells(plan: Plan, task: Task, part: Size, local: Zone) -> List<Text> {
   room = plan.job.rooms[task.room]
   (work, outcome) = match room.steps[task.step].work {
     :sand => ("sand", "")
@@ -46,40 +87,8 @@ fn task_rows(plan: Plan, task: Task, local: Zone) -> List<Row> {
   }
 
   parts = task.time.stints.size
-  List.filled_by(parts, index => {
-    label = if parts == 1 { work } else { "{work} ({index + 1} of {parts})" }
-    note = if index == parts - 1 { outcome } else { "" }
-    Row { span: task.time.stints[index], activity: [room.name, label, note] }
-  })
-}
-
-// Adds a row for each stretch of a shift that has no work, up to the last of the work.
-fn with_waits(work: [Row], shifts: [Span]) -> List<Row> {
-  var rows = List<Row>(), next = 0
-  for shift in shifts {
-    var now = shift.start
-    while now < shift.end {
-      row = work.get(next) else return rows
-      if row.span.start <= now {
-        rows.push(row)
-        now = row.span.end
-        next += 1
-      } else {
-        end = min(row.span.start, shift.end)
-        rows.push(Row { span: Span { start: now, end }, activity: ["(wait)"] })
-        now = end
-      }
-    }
-  }
-
-  rows
-}
-
-fn Row.cells(self, local: Zone) -> List<Text> {
-  start = clock_text(minute_of_day(@span.start, local))
-  end = minute_of_day(@span.end, local)
-  hours = "{start}-{clock_text(if end == 0 { calendar.minutes_per_day } else { end })}"
-  [hours, minutes_text(@span.minutes())] + @activity
+  label = if parts == 1 { work } else { "{work} ({part + 1} of {parts})" }
+  [room.name, label, if part == parts - 1 { outcome } else { "" }]
 }
 
 fn minute_of_day(at: Time, local: Zone) -> MinuteOfDay {
