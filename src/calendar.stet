@@ -141,6 +141,15 @@ fn readings(date: Date, minute: MinuteOfDay, local: Zone) -> (Moment, Moment)? {
   }
 }
 
+// Times are printed by the same clock that the shifts are held to.
 pub fn wall_time(at: Time, local: Zone) -> LocalTime {
-  local.to_local(Moment.from_seconds(at * 60))
+  spec wall = wall_second(local, at * 60)
+  claim if time.min_millis <= wall * 1000 <= time.max_millis {
+    time.epoch_day(result.date) * 86_400_000 + result.time.ms_since_midnight() == wall * 1000
+  }
+
+  // Zone.to_local would clamp a moment that's in the year 0000 here, but not yet in UTC.
+  moment = Moment.from_seconds(at * 60)
+  shown = moment + 1s * local.offset_at(moment).seconds
+  LocalTime { date: time.date(shown), time: time.time_of_day(shown) }
 }

@@ -30,6 +30,21 @@ Options is cli.Cli { file as "FILE" }
 // Nobody knows how many days a job takes until it's planned, so this tries ever more of them.
 // Returns none if the calendar ends first.
 fn daily_plan(file: JobFile, local: Zone) -> Text? {
+  claim before report.text(plan, shown_in) {
+    identical(plan.job, file.job) and identical(shown_in, local)
+  }
+
+  // The harm: the crew is sent to work at a time that the file doesn't allow.
+  claim before report.text(plan, _) {
+    every task in plan.tasks {
+      every stint in task.time.stints { file.calendar.is_working_time(local, stint) }
+    }
+  }
+
+  claim if result is some(text) {
+    any report.text(_, _) returned written { written == text }
+  }
+
   var days: Size = 32
   loop {
     shifts = file.calendar.shifts(local, days)
@@ -44,6 +59,23 @@ fn complain(exit_code: u8, message: Str) -> u8 {
 }
 
 fn main() -> u8 {
+  // What's printed is the plan for the file that was read, and success means that it's all out.
+  claim before job_file.parse(parsed) {
+    any io.Reader.read_all(_, _) returned input { parsed == input }
+  }
+
+  claim before daily_plan(planned, _) {
+    any job_file.parse(_) returned parsed { identical(planned, parsed) }
+  }
+
+  claim before io.write_stdout(printed) {
+    any daily_plan(_, _) returned plan { plan is some(whole) and printed == whole.bytes }
+  }
+
+  claim if result == 0 {
+    after daily_plan(_, _) returned _ { io.write_stdout returned _ }
+  }
+
   options = cli.read<Options>("jointcoat") catch e { return cli.report(e) }
   local = zone.local(system.time_zone()) catch e { return complain(2, "{e}") }
   bytes = io.reader_or_stdin(options.file.path()).read_all() catch e { return complain(2, "{e}") }

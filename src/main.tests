@@ -50,6 +50,14 @@ test "a night shift runs through midnight" with scenarios {
   })
 }
 
+test "the calendar's first morning is printed as it is, east of Greenwich too" with scenarios {
+  ancient = closet.replace("2027-03-12", "0000-01-01").replace("mon-fri", "mon-sun")
+  with_tool(() => {
+    expect run_command("TZ=JST-9 -", input: ancient).stdout
+      .starts_with("Sat 0000-01-01\n  07:00-12:00  5h")
+  })
+}
+
 test "a job may take months" with scenarios {
   with_tool(() => {
     expect run_command("-", input: closet.replace("63h", "4800h")).stdout
