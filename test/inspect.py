@@ -1,44 +1,62 @@
 #!/usr/bin/env python3
 """Runs the built program on made-up jobs, and checks what it prints against the spec's rules.
 
-This covers what the proofs don't: reading the file, the calendar, and writing the plan out.
+It knows only the job that it wrote and the text that came back, so it covers what the proofs
+don't: reading each value, the time zone, and the words and numbers in each row.
 """
-import datetime
 import os
 import random
 import re
 import subprocess
 import time
+from datetime import date as Date, timedelta
 
-# The jobs start just before this zone's clocks go forward or back.
-os.environ["TZ"] = "EST5EDT,M3.2.0,M11.1.0"
-time.tzset()
-STARTS = ["2027-03-10", "2027-03-13", "2027-11-04"]
+# Each zone has a date on which its clocks change.
+ZONES = [
+    ("EST5EDT,M3.2.0,M11.1.0", "2027-03-14"),
+    ("EST5EDT,M3.2.0,M11.1.0", "2027-11-07"),
+    ("CST5CDT,M3.2.0/0,M11.1.0/1", "2027-03-14"),
+    ("LHST-10:30LHDT-11,M10.1.0,M4.1.0", "2027-10-03"),
+]
 WEEKDAYS = ["mon", "tue", "wed", "thu", "fri", "sat", "sun"]
-HOURS = {day: ["07:00-12:00", "12:30-15:30"] for day in WEEKDAYS[:5]} | {"sat": ["20:00-24:00"]}
-DAYS_OFF = ["2027-03-16", "2027-11-05"]
-TABLE = {"tape": {40: 12, 60: 20, 80: 40}, "fill": {50: 18, 90: 64}, "hot mud": {100: 1}}
+WEEKS = [
+    {day: ["07:00-12:00", "12:30-15:30"] for day in WEEKDAYS[:5]} | {"sat": ["20:00-24:00"]},
+    {day: ["22:00-24:00", "03:00-06:00"] for day in WEEKDAYS},
+    {"sun": ["08:00-10:00", "10:00-10:15"], "wed": ["00:00-24:00"]},
+]
 
 
-def make_rooms(rng, count):
-    return [
-        {
-            "humidity": rng.choice([10, 40, 41, 60, 75, 80]),
-            "adjoins": [rng.randrange(number) for _ in range(2) if number > 0],
-            "steps": [
-                (work, rng.choice([10, 45, 120, 600]))
-                for work in ["tape", rng.choice(["sand", "hot mud"]), "fill", "sand"]
-            ],
-        }
-        for number in range(count)
-    ]
+def make_job(rng, count, week, change):
+    first_day = Date.fromisoformat(change) - timedelta(rng.randrange(4))
+    return {
+        "start": str(first_day),
+        "hours": week,
+        "off": [str(first_day + timedelta(rng.randrange(-1, 9))) for _ in range(2)],
+        # The entries are in no order, and their times may fall as well as rise.
+        "table": {
+            coat: {at: rng.randrange(longest) for at in rng.sample([30, 40, 60, 75], 2) + [80]}
+            for coat, longest in [("tape", 2400), ("fill", 4000), ("hot mud", 90)]
+        },
+        "rooms": [
+            {
+                "humidity": rng.choice([10, 40, 41, 59, 60, 75, 80]),
+                "adjoins": [other for other in rng.choices(range(count), k=2) if other != number],
+                "steps": [
+                    (work, rng.choice([1, 45, 120, 601]))
+                    for work in ["tape", rng.choice(["sand", "hot mud"]), "fill", "sand"]
+                ][: rng.choice([3, 4, 4])],
+            }
+            for number in range(count)
+        ],
+    }
 
 
-def job_file(start, rooms):
-    lines = [f"start {start}", "off " + " ".join(DAYS_OFF)]
-    lines += [f"hours {day} {' '.join(ranges)}" for day, ranges in HOURS.items()]
-    lines += [f"dry {coat} {at}% {hours}h" for coat in TABLE for at, hours in TABLE[coat].items()]
-    for number, room in enumerate(rooms):
+def job_file(job):
+    lines = [f"start {job['start']}", "off " + " ".join(job["off"])]
+    lines += [f"hours {day} {' '.join(ranges)}" for day, ranges in job["hours"].items()]
+    for coat, times in job["table"].items():
+        lines += [f"dry {coat} {at}% {minutes}m" for at, minutes in times.items()]
+    for number, room in enumerate(job["rooms"]):
         lines += [f"room R{number}", f"humidity {room['humidity']}%"]
         lines += [f"adjoins R{other}" for other in room["adjoins"]]
         for work, labor in room["steps"]:
@@ -46,61 +64,152 @@ def job_file(start, rooms):
     return "\n".join(lines)
 
 
+def drying_time(times, humidity):
+    above = min(at for at in times if at >= humidity)
+    below = max((at for at in times if at <= humidity), default=above)
+    return max(times[above], times[below])
+
+
+def length(text):
+    hours, minutes = re.fullmatch(r"(?=.)(?:(\d+)h)?(?:(\d+)m)?", text).groups(0)
+    return int(hours) * 60 + int(minutes)
+
+
+def day(text):
+    """Reads a day such as Mon 2027-01-11."""
+    name, date = text.split()
+    assert name.lower() == WEEKDAYS[Date.fromisoformat(date).weekday()], text
+    return Date.fromisoformat(date)
+
+
+def readings(date, clock):
+    """Returns each real minute at which the clocks show this."""
+    if clock == "24:00":
+        date, clock = date + timedelta(1), "00:00"
+    fields = (date.year, date.month, date.day, *map(int, clock.split(":")))
+    guesses = {int(time.mktime((*fields, 0, 0, 0, is_summer))) for is_summer in (0, 1)}
+    return sorted(guess // 60 for guess in guesses if time.localtime(guess)[:5] == fields)
+
+
 def minute(date, clock):
-    fields = [int(field) for field in date.split("-") + clock.split(":")]
-    return int(time.mktime((*fields, 0, 0, 0, -1))) // 60
+    found = readings(date, clock)
+    assert len(found) == 1, f"{date} {clock} could be any of {found}"
+    return found[0]
 
 
-def inspect(start, rooms):
-    printed = subprocess.run(
-        [os.environ["PROGRAM"], "-"], input=job_file(start, rooms),
-        capture_output=True, text=True, check=True, timeout=120,
-    ).stdout
+def moment(text):
+    """Reads a time such as Mon 2027-01-11 22:00."""
+    return minute(day(text[:14]), text[15:])
+
+
+def is_working(job, at):
+    wall = time.localtime(at * 60)
+    date, clock = time.strftime("%Y-%m-%d %H:%M", wall).split()
+    ranges = job["hours"].get(WEEKDAYS[wall.tm_wday], [])
+    is_open = date >= job["start"] and date not in job["off"]
+    return is_open and any(hours[:5] <= clock < hours[6:] for hours in ranges)
+
+
+def is_near_a_change(at):
+    return time.localtime((at - 60) * 60).tm_gmtoff != time.localtime((at + 60) * 60).tm_gmtoff
+
+
+def samples(begins, ends):
+    """Hours and clocks only change on a quarter of an hour, so these stand for every minute."""
+    return [begins, *range(begins - begins % 15 + 15, ends, 15)] if begins < ends else []
+
+
+def read_rows(job, days):
+    """Returns each row's times and other columns, and checks that the rows fill the hours."""
+    found = []
+    free_at = minute(Date.fromisoformat(job["start"]) - timedelta(1), "12:00")
+    dates = [day(text.split("\n")[0]) for text in days]
+    assert dates == sorted(set(dates))
+    for date, text in zip(dates, days):
+        for row in text.split("\n")[1:]:
+            clocks, printed_length, *activity = re.split(r"  +", row.strip())
+            begins, ends = (minute(date, clock) for clock in clocks.split("-"))
+            assert free_at <= begins < ends and length(printed_length) == ends - begins, row
+            assert all(is_working(job, at) for at in samples(begins, ends)), row
+            unused = [at for at in samples(free_at, begins) if is_working(job, at)]
+            assert all(is_near_a_change(at) for at in unused), row
+            found.append((begins, ends, activity))
+            free_at = ends
+    return found
+
+
+def inspect_work(job, rows):
+    rooms = job["rooms"]
     near = [{number, *room["adjoins"]} for number, room in enumerate(rooms)]
     for number, room in enumerate(rooms):
         for other in room["adjoins"]:
             near[other].add(number)
 
-    done, worked, wet_until = ([0] * len(rooms) for _ in range(3))
-    free_at = minute(start, "00:00")
-    *days, summary = printed.split("\n\n")
-    for day in days:
-        heading, *rows = day.split("\n")
-        name, date = heading.split()
-        weekday = WEEKDAYS[datetime.date.fromisoformat(date).weekday()]
-        assert name.lower() == weekday and date not in DAYS_OFF, heading
-        for row in rows:
-            clocks, _, *activity = re.split(r"  +", row.strip())
-            first, last = clocks.split("-")
-            assert any(hours[:5] <= first < last <= hours[6:] for hours in HOURS[weekday]), row
-            begins, ends = minute(date, first), minute(date, last)
-            assert begins >= free_at, row
-            free_at = ends
-            if activity == ["(wait)"]:
-                continue
+    done, wet_until = [0] * len(rooms), [0] * len(rooms)
+    rows = iter(rows)
+    for row in rows:
+        begins, ends, activity = row
+        if activity == ["(wait)"]:
+            continue
 
-            number = int(activity[0][1:])
-            work, labor = rooms[number]["steps"][done[number]]
-            assert activity[1].split(" (")[0] == work, row
-            if worked[number] == 0:
-                assert wet_until[number] <= begins, row
-            if work == "sand":
-                assert all(wet_until[other] <= begins for other in near[number]), row
-            else:
-                entry = min(at for at in TABLE[work] if at >= rooms[number]["humidity"])
-                wet_until[number] = ends + TABLE[work][entry] * 60
+        number = int(activity[0][1:])
+        work, labor = rooms[number]["steps"][done[number]]
+        done[number] += 1
+        must_be_dry = near[number] if work == "sand" else [number]
+        assert all(wet_until[other] <= begins for other in must_be_dry), row
 
-            worked[number] += ends - begins
-            if worked[number] == labor:
-                done[number] += 1
-                worked[number] = 0
-                if work != "sand":
-                    assert minute(*activity[2].split()[-2:]) == wet_until[number], row
+        # A step's parts follow one another, with not even a wait between them.
+        parts = [row]
+        while sum(ends - begins for begins, ends, _ in parts) < labor:
+            parts.append(next(rows))
+        assert sum(ends - begins for begins, ends, _ in parts) == labor, parts
+        for part, (_, ends, activity) in enumerate(parts, 1):
+            label = work if len(parts) == 1 else f"{work} ({part} of {len(parts)})"
+            has_note = work != "sand" and part == len(parts)
+            assert activity[:2] == [f"R{number}", label] and len(activity) == 2 + has_note, parts
+
+        if work != "sand":
+            drying = drying_time(job["table"][work], rooms[number]["humidity"])
+            wet_until[number] = ends + drying
+            dries, until = re.fullmatch(r"dries (\S+), until (.+)", activity[2]).groups()
+            assert (length(dries), moment(until)) == (drying, wet_until[number]), parts
 
     assert done == [len(room["steps"]) for room in rooms]
-    assert minute(*summary.split(",")[0].split()[-2:]) == free_at, summary
 
 
-for seed, count in enumerate([1, 2, 3, 4, 5, 6] * 3 + [12, 40, 2000]):
-    print(f"seed {seed}: {count} rooms", flush=True)
-    inspect(STARTS[seed // 2 % 3], make_rooms(random.Random(seed), count))
+def inspect_summary(job, rows, summary):
+    pattern = r"Work ends (.+), after (\S+) of labor and (\S+) of waiting\.\n"
+    end, labor, waiting = re.fullmatch(pattern, summary).groups()
+    assert moment(end) == rows[-1][1] and rows[-1][2] != ["(wait)"], summary
+    assert length(labor) == sum(labor for room in job["rooms"] for _, labor in room["steps"])
+    assert length(waiting) == sum(b - a for a, b, activity in rows if activity == ["(wait)"])
+
+
+def run(job, stdout=subprocess.PIPE):
+    return subprocess.run(
+        [os.environ["PROGRAM"], "-"], input=job_file(job),
+        stdout=stdout, stderr=subprocess.PIPE, text=True, timeout=120,
+    )
+
+
+def inspect(seed, count, week, zone, change):
+    print(f"seed {seed}: {count} rooms in {zone}", flush=True)
+    os.environ["TZ"] = zone
+    time.tzset()
+    job = make_job(random.Random(seed), count, week, change)
+    result = run(job)
+    assert (result.returncode, result.stderr) == (0, ""), result
+    *days, summary = result.stdout.split("\n\n")
+    rows = read_rows(job, days)
+    inspect_work(job, rows)
+    inspect_summary(job, rows, summary)
+
+
+cases = [(count, week, *zone) for count in [1, 2, 3, 4, 5, 6] for week in WEEKS for zone in ZONES]
+cases += [(count, WEEKS[0], *ZONES[0]) for count in [12, 40, 2000]]
+for seed, case in enumerate(cases):
+    inspect(seed, *case)
+
+# A plan that's cut short mustn't look like a success.
+with open("/dev/full", "w") as full:
+    assert run(make_job(random.Random(0), 1, WEEKS[0], "2027-01-11"), full).returncode == 3
