@@ -84,7 +84,8 @@ A humidity between two entries of the table gets the longer of their times, and 
 gets the driest entry's. One above the table is refused, since any guess might be too short.
 
 Times are in the computer's time zone, or the one that `TZ` names, so a coat still gets its full
-time on the night that the clocks go forward.
+time on the night that the clocks go forward. On the night that they go back, a time that they show
+twice is printed as `01:30 (1st)` or `01:30 (2nd)`.
 
 The file may be `-`, for standard input. The exit code is 1 for a mistake in the job, 2 for a wrong
 command, an unreadable file or an unknown time zone, and 3 if the plan couldn't be written.

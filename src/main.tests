@@ -43,6 +43,33 @@ test "a coat gets its full time when the clocks go forward" with scenarios {
   })
 }
 
+test "a time that the clocks show twice says which it is" with scenarios {
+  night = """
+    start 2027-11-07
+    hours sun 00:00-04:00
+    dry tape 50% 1h
+    room Closet
+      humidity 50%
+      coat tape 1h
+      sand 1h
+    """
+
+  // Without the marks, this would send the crew to sand an hour early.
+  expected = """
+    Sun 2027-11-07
+      00:00-01:00 (1st)        1h  Closet  tape  dries 1h, until Sun 2027-11-07 01:00 (2nd)
+      01:00 (1st)-01:00 (2nd)  1h  (wait)
+      01:00 (2nd)-02:00        1h  Closet  sand
+
+    Work ends Sun 2027-11-07 02:00, after 2h of labor and 1h of waiting.
+
+    """
+  with_tool(() => {
+    expect run_command("TZ=EST5EDT,M3.2.0,M11.1.0 -", input: night)
+      == CommandResult { stdout: expected }
+  })
+}
+
 test "a night shift runs through midnight" with scenarios {
   nights = closet.replace("mon-fri 07:00-12:00 12:30-15:30", "mon-sun 22:00-24:00 00:00-04:00")
   with_tool(() => {

@@ -68,9 +68,7 @@ fn aligned(plan: Plan, rows: [Row], local: Zone) -> Text {
 }
 
 fn cells(plan: Plan, row: Row, local: Zone) -> List<Text> {
-  start = clock_text(minute_of_day(row.span.start, local))
-  end = minute_of_day(row.span.end, local)
-  hours = "{start}-{clock_text(if end == 0 { calendar.minutes_per_day } else { end })}"
+  hours = "{time_of_day_text(row.span.start, local)}-{end_text(row.span.end, local)}"
   [hours, minutes_text(row.span.minutes())] + match row.activity {
     :wait => ["(wait)"]
     :work(task, part) => work_cells(plan, plan.tasks[task], part, local)
@@ -96,11 +94,30 @@ fn minute_of_day(at: Time, local: Zone) -> MinuteOfDay {
   clock.hour * 60 + clock.minute
 }
 
+// When the clocks go back they show an hour twice, and a crew that took the wrong one could sand
+// wet compound.
+fn repeat_mark(at: Time, local: Zone) -> Str {
+  match local.to_moment(wall_time(at, local)) {
+    :ambiguous(first, _) => if first.seconds() == at * 60 { " (1st)" } else { " (2nd)" }
+    :unique(_) | :skipped(_, _) => ""
+  }
+}
+
+fn time_of_day_text(at: Time, local: Zone) -> Text {
+  clock_text(minute_of_day(at, local)) + repeat_mark(at, local)
+}
+
+// A row that runs to midnight ends at 24:00.
+fn end_text(at: Time, local: Zone) -> Text {
+  minute = minute_of_day(at, local)
+  clock_text(if minute == 0 { calendar.minutes_per_day } else { minute }) + repeat_mark(at, local)
+}
+
 fn date_text(date: Date) -> Text {
   name = calendar.weekday_of(date).name
   "{name[..1].upper_ascii()}{name[1..3]} {date}"
 }
 
 fn time_text(at: Time, local: Zone) -> Text {
-  "{date_text(wall_time(at, local).date)} {clock_text(minute_of_day(at, local))}"
+  "{date_text(wall_time(at, local).date)} {time_of_day_text(at, local)}"
 }

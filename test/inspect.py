@@ -16,13 +16,17 @@ ZONES = [
     ("EST5EDT,M3.2.0,M11.1.0", "2027-03-14"),
     ("EST5EDT,M3.2.0,M11.1.0", "2027-11-07"),
     ("CST5CDT,M3.2.0/0,M11.1.0/1", "2027-03-14"),
+    ("CST5CDT,M3.2.0/0,M11.1.0/1", "2027-11-07"),
+    ("CLT4CLST,M9.1.6/24,M4.1.6/24", "2027-04-03"),
     ("LHST-10:30LHDT-11,M10.1.0,M4.1.0", "2027-10-03"),
+    ("LHST-10:30LHDT-11,M10.1.0,M4.1.0", "2027-04-04"),
 ]
 WEEKDAYS = ["mon", "tue", "wed", "thu", "fri", "sat", "sun"]
 WEEKS = [
     {day: ["07:00-12:00", "12:30-15:30"] for day in WEEKDAYS[:5]} | {"sat": ["20:00-24:00"]},
     {day: ["22:00-24:00", "03:00-06:00"] for day in WEEKDAYS},
     {"sun": ["08:00-10:00", "10:00-10:15"], "wed": ["00:00-24:00"]},
+    {day: ["00:00-24:00"] for day in WEEKDAYS},
 ]
 
 
@@ -92,9 +96,11 @@ def readings(date, clock):
 
 
 def minute(date, clock):
-    found = readings(date, clock)
-    assert len(found) == 1, f"{date} {clock} could be any of {found}"
-    return found[0]
+    """Reads 01:30, or 01:30 (1st) or 01:30 (2nd) if the clocks show it twice."""
+    found = readings(date, clock[:5])
+    marks = [""] if len(found) == 1 else [" (1st)", " (2nd)"]
+    assert found and clock[5:] in marks, f"{date} {clock} could be any of {found}"
+    return found[marks.index(clock[5:])]
 
 
 def moment(text):
