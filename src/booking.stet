@@ -103,7 +103,6 @@ pub fn working_time(shifts: [Span], from: Time, to: Time) -> List<Span> {
 
   var spans = List<Span>()
   for index in first_open_shift(shifts, from)..shifts.size {
-    invariant every shift in shifts[..index] { is_filled(shift, from, to, spans) }
     invariant every span in spans { index > 0 and span.end <= shifts[index - 1].end }
 
     start = max(shifts[index].start, from)

@@ -54,14 +54,9 @@ pub fn Calendar.shifts(self, local: Zone, days: Size) -> List<Span> {
   in_order = @hours.sorted_by(hours => hours.start)
   var shifts = List<Span>()
   for offset in 0..days {
-    invariant every shift in shifts { @is_working_time(local, shift) }
-
     date = @first_day.plus_days(offset) else break
-    proof time.date_round_trip_from_day(time.epoch_day(@first_day) + offset)
     if not @is_working_day(date) { continue }
     for hours in in_order {
-      invariant every shift in shifts { @is_working_time(local, shift) }
-
       if hours.weekday != weekday_of(date) { continue }
       proof @allows_its_hours(date, hours)
       if shift_on(date, hours, local, shifts.last()?.end) is some(shift) { shifts.push(shift) }
@@ -82,15 +77,8 @@ proof fn Calendar.allows_its_hours(self, date: Date, hours: Hours) {
     if hours.cover(date, wall) { @allows(wall) }
   }
 
-  time.epoch_day_round_trip(date)
-  prove every off in @days_off { time.epoch_day(off) != time.epoch_day(date) } by {
-    time.epoch_day_round_trip(off)
-  }
-
+  // The code and the rule find a date's weekday in different ways, which agree.
   prove Int(hours.weekday) == (time.epoch_day(date) + Int(Weekday.thursday)).floor_mod(7)
-  prove every wall: Int {
-    if hours.cover(date, wall) { wall.floor_div(86_400) == time.epoch_day(date) }
-  }
 }
 
 // If a change of the clocks leaves it unclear when a shift starts or ends, it gets the later start

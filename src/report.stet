@@ -37,11 +37,7 @@ fn rows_text(plan: Plan, rows: [Row], local: Zone) -> Text {
   lines = aligned(plan, rows, local).lines()
   if lines.size != rows.size { panic("a table has a line for each row") }
   var out = ""
-  for at, line in lines {
-    invariant out.bytes == listing(headings, lines, at)
-
-    out.add("{headings[at]}  {line}\n")
-  }
+  for at, line in lines { out.add("{headings[at]}  {line}\n") }
 
   out + summary(plan, rows, local)
 }

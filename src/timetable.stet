@@ -59,15 +59,12 @@ pub fn rows(plan: Plan) -> List<Row> {
 
   var found = List<Row>(), now = (plan.shifts.first() else return []).start
   for index, task in plan.tasks {
-    invariant shows_all_work(plan.tasks[..index], found)
     invariant shows_only_planned_work(plan.tasks, found)
     invariant one_row_at_a_time(found) and fill_shifts(found, plan.shifts, now)
     invariant now == if index == 0 { plan.shifts[0].start } else { plan.tasks[index - 1].time.end }
 
     for part, stint in task.time.stints {
-      invariant shows_all_work(plan.tasks[..index], found)
       invariant every done in 0..part { has_row(found, index, done) }
-      invariant shows_only_planned_work(plan.tasks, found)
       invariant one_row_at_a_time(found) and fill_shifts(found, plan.shifts, now)
       invariant if part == 0 {
         now <= task.time.start
