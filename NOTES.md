@@ -26,5 +26,5 @@
 - Only a file's first mistake is reported, and then no plan is printed. Overlapping hours, a repeated
   room or table entry, and a room with no steps or that adjoins itself are mistakes.
 - A shift that starts or ends in an hour that the clocks skip or repeat gets the later start and the
-  earlier end.
+  earlier end. If the clocks jump out of its hours and back, it ends at the jump.
 - A job is refused if its work or drying would run past 24 December 9999.

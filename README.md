@@ -98,17 +98,42 @@ of 10,000 about a minute.
 
 ## What's proved, and what's only tested
 
-These are proved of every plan, given the job and the list of shifts that were made from the file
-(src/rules.stet has the exact words):
+The proofs follow a job from the file's words to the lines that are printed. They cover every run
+that prints a plan. That a good file gets a plan, with no crash, is only tested.
 
+**The job is the file's** (src/job_file_rules.stet).
+- Each room has just the steps that are written under it, in that order, with their labor.
+- Each coat's drying time is the table's for its own type and its own room's humidity, by the rule
+  above. The table has every entry of the `dry` lines, and no others.
+- Every name in an `adjoins` line makes the two rooms adjoin, both ways.
+- The calendar has the `start` date and every day off, and no hours that the file doesn't give.
+
+These stop at single values: reading `1h30m`, `55%`, a date, a range of days or times, or the name
+and pairs of one `dry` line is only tested. So are the refusals and their messages.
+
+**The plan keeps the rules** (src/rules.stet and src/calendar.stet).
 - Nobody sands while that room or an adjoining one has wet compound.
 - No step starts until the room's earlier coats have had their full drying time.
-- The crew does one thing at a time, and only during its shifts.
+- The crew does one thing at a time.
+- Every second of work is within the hours on the wall clock, on or after the start date, and not on
+  a day off, whatever the clocks do. The shifts come in order, and don't overlap.
 - Every step is planned exactly once, in its room's order, with exactly its labor.
 
-It's also proved that looking a humidity up in the table follows the rule above.
+These take the time zone's offsets on trust. It's only tested that the plan isn't held up for
+nothing, by hours that are left out or by rooms that don't really adjoin.
 
-The rest is only tested: reading the file, turning weekly hours and days off into shifts, printing
-the plan, that a plan is found at all, and how short it is. test/inspect.py checks the built
-program's printed plans against the same rules. On 60 small jobs, a test compares the plan with the
-best of all possible orders.
+**The rows are the plan** (src/timetable.stet, src/report.stet and src/main.stet).
+- Each stretch of planned work has one row, in order of time, and there's no other work. Waits fill
+  the rest of the shifts, up to the end of the work.
+- What's written is the plan for the file that was read, with a line for each row, and then the
+  summary. After planning, the exit code is 0 only if all of it was written. That lining up the
+  columns gives one line for each row is checked on every run.
+
+These stop at the wording: a row's times, length, names and drying note, the day headings and the
+summary's totals are only tested.
+
+**The tests.** test/inspect.py runs the built program on 171 made-up jobs of up to 2,000 rooms, with
+tables that rise and fall, four kinds of week, and seven changes of the clocks. It checks every
+printed column and total against the job, with none of the program's code. Other tests read back
+generated job files, and compare generated calendars with the wall clock. How short a plan is isn't
+proved: on 60 small jobs, a test compares it with the best of all possible orders.

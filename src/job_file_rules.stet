@@ -1,8 +1,8 @@
 // What reading a job file has to give. Only claims use these rules.
 //
 // They come in two halves: the draft records the file's lines, and the job is what the draft says.
-// A line is a list of words. The rules share the code that reads one value, such as 1h30m, so they
-// say where each value goes, and not that it's read correctly.
+// A line is a list of words. The rules share the code that reads one value, such as 1h30m, and
+// drying_line. So they say where each value goes, and not that it's read correctly.
 part of job_file
 
 spec fn begins_with(words: [Str], keyword: Str) -> Bool {

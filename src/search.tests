@@ -114,6 +114,7 @@ fn two_coats(edit rng: Rng) -> SmallRoom {
 
 // The search doesn't promise the best plan, so these jobs are fixed and not generated.
 test "on 60 small jobs the search finds the best plan, which the first often isn't" {
+  set_time_limit(120s)
   var rng = random.new(7), improved = 0
   shifts = short_days(50)
   for _ in 0..60 {
