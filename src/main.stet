@@ -72,6 +72,8 @@ fn main() -> u8 {
     any daily_plan(_, _) returned plan { plan is some(whole) and printed == whole.bytes }
   }
 
+  claim io.write_stdout.calls.size <= 1
+  claim never uses Stdout except [io.write_stdout, cli.read, cli.report]  // cli prints --help.
   claim if result == 0 {
     after daily_plan(_, _) returned _ { io.write_stdout returned _ }
   }
