@@ -70,6 +70,29 @@ test "a time that the clocks show twice says which it is" with scenarios {
   })
 }
 
+test "a comment that ends with a lone CR doesn't hide the door on the next line" with scenarios {
+  suite = """
+    start 2027-01-11
+    hours mon-fri 07:00-15:00
+    dry tape 50% 20h
+    room Den
+      humidity 50%
+      coat tape 1h
+      sand 1h
+    room Hall
+      humidity 50%
+      # It has no door yet.
+      adjoins Den
+      coat tape 1h
+      coat tape 1h
+    """
+
+  with_tool(() => {
+    expect run_command("-", input: suite.replace("yet.\n", "yet.\r"))
+      == run_command("-", input: suite)
+  })
+}
+
 test "a night shift runs through midnight" with scenarios {
   nights = closet.replace("mon-fri 07:00-12:00 12:30-15:30", "mon-sun 22:00-24:00 00:00-04:00")
   with_tool(() => {
