@@ -43,6 +43,20 @@ test "a file becomes a job and a calendar" {
     == [(:monday, 420, 720), (:monday, 750, 930), (:tuesday, 420, 720), (:tuesday, 750, 930)]
 }
 
+// All that Unicode says must end a line. Text that's pasted from other programs may mix them.
+const line_breaks = ["\n", "\r\n", "\r", "\u{b}", "\u{c}", "\u{85}", "\u{2028}", "\u{2029}"]
+
+test "every line counts, however the lines end and whatever notes are among them" (seed: Int) {
+  var rng = random.new(seed), text = ""
+  for line in whole.lines() {
+    note = try rng.choice(["", "#", "# sand 1h"])
+    for written in [note, line] { text.add(written + try rng.choice(line_breaks)) }
+  }
+
+  (file, plain) = (parse(text), parse(whole))
+  expect file.job == plain.job and file.calendar == plain.calendar
+}
+
 // A table may have entries at 20%, 40%, 60% and 80%, and its times needn't rise.
 type MadeUpTable = [Minutes?; 4]
 type MadeUpWork = tape | hot_mud | sand
