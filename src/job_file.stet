@@ -47,7 +47,14 @@ pub fn parse(bytes: [u8]) -> JobFile {
 
 fn words_by_line(bytes: [u8]) -> List<List<Str>> {
   text = bytes.utf8() else fail BadFile { line: none, message: "the job file isn't UTF-8 text" }
-  text.trim_prefix("\u{feff}").lines().map(line => line.words().list())
+  text.lines()
+    .flat_map(line => unicode.split_where(line, is_other_line_break))
+    .map(line => line.words().list())
+}
+
+// Str.lines knows only LF and CR LF. If these didn't end a line, a comment would take the next one.
+fn is_other_line_break(char: Char) -> Bool {
+  char is '\r' | '\u{b}' | '\u{c}' | '\u{85}' | '\u{2028}' | '\u{2029}'
 }
 
 fn read_lines(lines: [List<Str>]) -> Draft {

@@ -185,6 +185,10 @@ test "a mistake in a room is reported with its line" {
     == `6: the table for "tape" doesn't reach 61%. Add a time for that or above`
 }
 
+test "each kind of line break counts as one line in a mistake's place" {
+  expect problem("# A note{each(line_breaks)}off") == "5: write this as: off 2027-01-18"
+}
+
 test "a file needs a start, hours and a room, in UTF-8" {
   expect parse("") fails missing("start")
   expect parse("start 2027-01-11") fails missing("hours")
