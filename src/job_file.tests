@@ -165,6 +165,13 @@ test "a mistake in the calendar or the table is reported with its line" {
   expect problem("\npaint").starts_with(`5: "paint" isn't one of`)
 }
 
+test "a slip in a dry line's first pair is reported, and isn't taken for part of the name" {
+  first_pair = each("70 40h", "70%40h", "70%: 40h")
+  room = "room A\nhumidity 70%\ncoat tape 1h"
+  expect problem("dry tape {first_pair}, 80% 36h\ndry tape 90% 30h\n{room}")
+    == "4: write this as: dry tape 40% 12h, 60% 18h"
+}
+
 test "a mistake in a room is reported with its line" {
   room = "room A\nhumidity 60%\nsand 1h\n"
   expect problem(room) == "none"
