@@ -147,6 +147,9 @@ fn Draft.read_days_off(edit self, words: [Str]) {
 data DryingLine { name: Text, entries: List<Entry> }
 
 fn drying_line(words: [Str]) -> DryingLine {
+  // No pair is passed over: there's an entry for each piece between the commas.
+  claim if succeeds { result.entries.size == words.join(" ").parts(',').size }
+
   usage = "write this as: dry tape 40% 12h, 60% 18h"
   name_size = words.find_where(word => word.ends_with("%")) else fail mistake(usage)
   if name_size == 0 { fail mistake(usage) }
