@@ -104,7 +104,7 @@ that prints a plan. That a good file gets a plan, with no crash, is only tested.
 **The job is the file's** (src/job_file_rules.stet).
 - Each room has just the steps that are written under it, in that order, with their labor.
 - Each coat's drying time is the table's for its own type and its own room's humidity, by the rule
-  above. The table has every entry of the `dry` lines, and no others.
+  above. The table has an entry for every pair on the `dry` lines, and no others.
 - Every name in an `adjoins` line makes the two rooms adjoin, both ways.
 - The calendar has the `start` date and every day off, and no hours that the file doesn't give.
 

@@ -151,15 +151,18 @@ fn drying_line(words: [Str]) -> DryingLine {
   claim if succeeds { result.entries.size == words.join(" ").parts(',').size }
 
   usage = "write this as: dry tape 40% 12h, 60% 18h"
-  name_size = words.find_where(word => word.ends_with("%")) else fail mistake(usage)
+  line = words.join(" ")
+  var pairs = line.split(',').map(piece => piece.words().list())
+  name_size = pairs[0].find_where(word => word.ends_with("%")) else fail mistake(usage)
   if name_size == 0 { fail mistake(usage) }
-  pairs = words[name_size..].join(" ")
-  entries = pairs.split(',').map(pair => {
-    [percent, length] = pair.words().list() else fail mistake(usage)
+  name = pairs[0][..name_size].join(" ")
+  pairs[0].remove_range(0, name_size)
+  entries = pairs.map(pair => {
+    [percent, length] = pair else fail mistake(usage)
     Entry { humidity: values.humidity(percent), minutes: values.minutes(length) }
   })
 
-  DryingLine { name: words[..name_size].join(" "), entries }
+  DryingLine { name, entries }
 }
 
 fn Draft.read_drying(edit self, words: [Str]) {

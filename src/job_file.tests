@@ -160,6 +160,8 @@ test "a mistake in the calendar or the table is reported with its line" {
   expect problem("dry Tape 60% 1h") == `4: "Tape" already has a drying time for 60%`
   expect problem(each("dry 60% 1h", "dry fill", "dry fill 60%", "dry fill 40% 1h 60% 2h"))
     == "4: write this as: dry tape 40% 12h, 60% 18h"
+  expect problem(each("dry", "dry fill, light 40% 1h", "dry fill 40% 1h,"))
+    == "4: write this as: dry tape 40% 12h, 60% 18h"
   expect problem("dry fill 40% 1h, 40% 2h") == `4: "fill" already has a drying time for 40%`
   expect problem("off") == "4: write this as: off 2027-01-18"
   expect problem("\npaint").starts_with(`5: "paint" isn't one of`)
