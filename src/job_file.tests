@@ -57,6 +57,17 @@ test "every line counts, however the lines end and whatever notes are among them
   expect file.job == plain.job and file.calendar == plain.calendar
 }
 
+test "a no-break space, as in text from an e-mail, is a space like any other" {
+  space = each("\u{a0}", "\u{202f}", "\u{3000}")
+  pasted = each(
+    whole.replace("dry hot mud 90% 1h30m", "dry hot{space}mud 50% 1h30m\ndry hot mud 90% 9h"),
+    whole.replace("\n  ", "\n{space} "),
+    whole.replace(" ", space),
+  )
+
+  expect parse(pasted).job == parse(whole).job
+}
+
 // A table may have entries at 20%, 40%, 60% and 80%, and its times needn't rise.
 type MadeUpTable = [Minutes?; 4]
 type MadeUpWork = tape | hot_mud | sand
