@@ -49,7 +49,7 @@ fn words_by_line(bytes: [u8]) -> List<List<Str>> {
   text = bytes.utf8() else fail BadFile { line: none, message: "the job file isn't UTF-8 text" }
   text.lines()
     .flat_map(line => unicode.split_where(line, is_other_line_break))
-    .map(line => line.words().list())
+    .map(line => unicode.words(line))
 }
 
 // Str.lines knows only LF and CR LF. If these didn't end a line, a comment would take the next one.
