@@ -70,7 +70,7 @@ Work ends Thu 2027-01-14 07:30, after 14h15m of labor and 10h15m of waiting.
 | Line | Meaning |
 |-|-|
 | `start 2027-01-11` | The first day that the crew may work. |
-| `hours mon-fri 07:00-12:00 12:30-15:30` | Working hours. Add lines for other days, such as `hours sat 08:00-12:00`. Split a night shift at `24:00`. |
+| `hours mon-fri 07:00-12:00 12:30-15:30` | Working hours, on a 24-hour clock. Add lines for other days, such as `hours sat 08:00-12:00`. |
 | `off 2027-01-18 2027-02-15` | Days off, if there are any. |
 | `dry tape 40% 12h, 60% 18h` | How long a type of coat takes to dry at each humidity. You choose the names. |
 | `room Dining room` | Begins a room. The four lines below describe the latest one. |
@@ -79,6 +79,9 @@ Work ends Thu 2027-01-14 07:30, after 14h15m of labor and 10h15m of waiting.
 | `coat tape 1h30m` | A coat, and its labor. Steps are done in the order that they're written. |
 | `sand 45m` | Sanding, and its labor. |
 | `# a note` | A comment, on a line of its own. |
+
+Hours and days off go by the calendar day, so split a night shift at midnight. Five nights from
+Monday are `hours mon-fri 22:00-24:00` and `hours tue-sat 00:00-06:00`.
 
 A humidity between two entries of the table gets the longer of their times, and one below the table
 gets the driest entry's. One above the table is refused, since any guess might be too short.
@@ -93,8 +96,8 @@ command, an unreadable file or an unknown time zone, and 3 if the plan couldn't 
 ## How short is the plan?
 
 The program makes a first plan, and then tries other orders for up to a couple of seconds. The
-result is short, but may not be the shortest. A job of 2,000 rooms takes up to ten seconds, and one
-of 10,000 about a minute.
+result is short, but may not be the shortest. If each room adjoins a few others, a job of 2,000
+rooms takes up to ten seconds, and one of 10,000 about a minute.
 
 ## What's proved, and what's only tested
 
@@ -104,12 +107,13 @@ that prints a plan. That a good file gets a plan, with no crash, is only tested.
 **The job is the file's** (src/job_file_rules.stet).
 - Each room has just the steps that are written under it, in that order, with their labor.
 - Each coat's drying time is the table's for its own type and its own room's humidity, by the rule
-  above. The table has an entry for every pair on the `dry` lines, and no others.
+  above. The table has one entry for each of a `dry` line's pieces between commas, and no others.
 - Every name in an `adjoins` line makes the two rooms adjoin, both ways.
 - The calendar has the `start` date and every day off, and no hours that the file doesn't give.
 
-These stop at single values: reading `1h30m`, `55%`, a date, a range of days or times, or the name
-and pairs of one `dry` line is only tested. So are the refusals and their messages.
+Splitting the file into lines and words is only tested. So is reading a single value: `1h30m`,
+`55%`, a date, a range of days or times, or the name and numbers on a `dry` line. So are the
+refusals, such as of two rooms with one name.
 
 **The plan keeps the rules** (src/rules.stet and src/calendar.stet).
 - Nobody sands while that room or an adjoining one has wet compound.
@@ -119,8 +123,9 @@ and pairs of one `dry` line is only tested. So are the refusals and their messag
   a day off, whatever the clocks do. The shifts come in order, and don't overlap.
 - Every step is planned exactly once, in its room's order, with exactly its labor.
 
-These take the time zone's offsets on trust. It's only tested that the plan isn't held up for
-nothing, by hours that are left out or by rooms that don't really adjoin.
+These take the time zone's offsets on trust. It's only tested that the zone is the one that `TZ`
+names, and that the plan isn't held up for nothing, by hours that are left out or by rooms that
+don't really adjoin.
 
 **The rows are the plan** (src/timetable.stet, src/report.stet and src/main.stet).
 - Each stretch of planned work has one row, in order of time, and there's no other work. Waits fill

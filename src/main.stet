@@ -9,7 +9,7 @@ import ./search
 
 // Plans one drywall crew's taping, coating and sanding, day by day.
 //
-// A job file has lines like these:
+// A job file has lines like these, with times on a 24-hour clock:
 //
 //   start 2027-01-11
 //   hours mon-fri 07:00-12:00 12:30-15:30
