@@ -3,9 +3,19 @@
 ## Open questions
 - May a step stop for a break or for the night? The spec doesn't say. Here it may, or a step that's
   longer than a shift could never be planned. The crew comes back to it before it does anything
-  else. The room counts as wet from the coat's first minute, and drying is counted from its last.
+  else. The room counts as wet from the coat's first minute, and drying is counted from its last. So
+  a coat may get one minute on Friday and the rest on Monday. The alternative is to hold back a coat
+  that would fit in one day, which makes plans longer.
 - Must every room end with sanding? Here it needn't (a garage may only be taped), and a room may
   also be sanded between coats. So a forgotten `sand` line isn't reported.
+- Should a `dry` line that no coat uses be refused? Here it isn't, so that one table can serve every
+  job. But if tape's table is on two lines and one says `dry tpae`, its entries are silently left
+  out. A room then gets the other line's time, which is too short if the table's times ever fall.
+- Should `hours mon-fri 7:00-12:00 1:00-3:30` be refused? Here it means work at one in the morning.
+  The alternative is to insist on two digits, as in `01:00`.
+- Should a shift keep all of its time on the night that the clocks change? Here one that ends at
+  02:00 stops at 01:00 if the clocks skip from 02:00 to 03:00, and the plan doesn't say why. The
+  alternative is to use every minute at which the clock shows working hours.
 
 ## Rules that must always hold
 1. Nobody sands while that room, or one that adjoins it, has wet compound.
