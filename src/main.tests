@@ -131,3 +131,38 @@ test "a job that can't be planned prints why, and no plan" with scenarios {
     expect run_command("").exit_code == 2
   })
 }
+
+// The hours begin on line 2.
+fn run_den(hours: Str) -> CommandResult {
+  rest = "dry tape 60% 18h\nroom Den\nhumidity 50%\ncoat tape 2h\nsand 1h\n"
+  run_command("-", input: "start 2027-01-11\n{hours}\n{rest}")
+}
+
+test "a time that could be morning or afternoon gets no plan" with scenarios {
+  with_tool(() => {
+    expect run_den("hours mon-fri 7:00-12:00 1:00-3:30")
+      == refusal(1, "line 2: 1:00 could be morning or afternoon. Write 01:00 or 13:00")
+    expect run_den("hours mon-fri 7:00-3:30")
+      == refusal(1, "line 2: 3:30 could be morning or afternoon. Write 03:30 or 15:30")
+    expect run_den("hours mon-fri 7:00-12:00\nhours sat 5:59-8:00")
+      == refusal(1, "line 3: 5:59 could be morning or afternoon. Write 05:59 or 17:59")
+  })
+}
+
+test "hours from 6:00 on need no leading zero, and ranges may touch" with scenarios {
+  expected = """
+    Mon 2027-01-11
+      06:00-08:00  2h  Den     tape  dries 18h, until Tue 2027-01-12 02:00
+      08:00-09:00  1h  (wait)
+      09:00-12:00  3h  (wait)
+
+    Tue 2027-01-12
+      06:00-07:00  1h  Den     sand
+
+    Work ends Tue 2027-01-12 07:00, after 3h of labor and 4h of waiting.
+
+    """
+  with_tool(() => {
+    expect run_den("hours mon-fri 6:00-9:00 9:00-12:00") == CommandResult { stdout: expected }
+  })
+}
