@@ -35,3 +35,19 @@ test "times of day" {
   expect clock_range(each("7-15", "07:00", "07:60-09:00", "7:0-9:00", "07:00-24:01")) fails _
   expect clock_text(425) == "07:05"
 }
+
+test "each time of day is read on the 24-hour clock, unless it's 1:00 to 5:59" {
+  hour = each(0..24)
+  for minute in 0..60 {
+    past = minute.zero_pad(2)
+    for written in ["{hour}:{past}", "{hour.zero_pad(2)}:{past}"] {
+      if written.size == 4 and 1 <= hour <= 5 {
+        message = "{written} could be morning or afternoon. Write 0{written} or {hour + 12}:{past}"
+        expect clock_range("{written}-24:00") fails Mistake { message }
+        expect clock_range("00:00-{written}") fails Mistake { message }
+      } else {
+        expect clock_range("{written}-{written}") == (hour * 60 + minute, hour * 60 + minute)
+      }
+    }
+  }
+}
