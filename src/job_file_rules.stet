@@ -39,16 +39,6 @@ spec fn says_hours(words: [Str], hours: Hours) -> Bool {
     }
 }
 
-// As in 1:00 or 5:59. This goes by the spelling alone, and not by the code that reads a time.
-spec fn could_be_afternoon(clock: [u8]) -> Bool {
-  clock.size >= 2 and '1' <= clock[0] <= '5' and clock[1] == ':'
-}
-
-spec fn has_clear_times(range: [u8]) -> Bool {
-  (start, end) = range.cut('-')
-  not could_be_afternoon(start) and end is some(rest) and not could_be_afternoon(rest)
-}
-
 spec fn says_entry(words: [Str], key: Str, entry: Entry) -> Bool {
   begins_with(words, "dry")
     and drying_line(words[1..]) returns row
@@ -86,7 +76,7 @@ spec fn Draft.has_line(self, line: Int, words: [Str], room: Int) -> Bool {
   } else if begins_with(words, "start") {
     words.size == 2 and values.date(words[1]) returns date and @first_day == date
   } else if begins_with(words, "hours") {
-    words.size >= 3 and every range in words[2..] { has_clear_times(range) }
+    words.size >= 3 and every range in words[2..] { values.has_clear_times(range) }
   } else if begins_with(words, "off") {
     every word in words[1..] { values.date(word) returns date and @days_off.has(date) }
   } else if begins_with(words, "dry") {

@@ -49,6 +49,8 @@ pub fn date(text: Str) -> Date {
 
 // Reads one day, such as sat, or a range, such as mon-fri or sun-thu.
 pub fn weekdays(text: Str) -> List<Weekday> {
+  claim if succeeds { result.size > 0 }
+
   (first_name, last_name) = text.cut('-')
   (some(first), some(last)) = (weekday(first_name), weekday(last_name else first_name))
     else fail expected("days such as mon-fri or sat", text)
@@ -62,14 +64,40 @@ fn weekday(text: Str) -> Weekday? {
   Weekday.all.first_where(day => name == day.name or name == day.name[..3])
 }
 
+// As in 1:00 or 5:59. This goes by the spelling alone, and not by the code that reads a time.
+spec fn could_be_afternoon(clock: [u8]) -> Bool {
+  clock.size >= 2 and '1' <= clock[0] <= '5' and clock[1] == ':'
+}
+
+pub spec fn has_clear_times(range: [u8]) -> Bool {
+  (start, end) = range.cut('-')
+  not could_be_afternoon(start) and end is some(rest) and not could_be_afternoon(rest)
+}
+
 // Reads a start and an end, such as 7:00-15:30.
 pub fn clock_range(text: Str) -> (MinuteOfDay, MinuteOfDay) {
+  claim if succeeds { has_clear_times(text) }
+
+  if doubt(text) is some(mistake) { fail mistake }
   (start_text, end_text) = text.cut('-')
   if clock(start_text) is some(start) and end_text is some(rest) and clock(rest) is some(end) {
     return (start, end)
   }
 
   fail expected("times on a 24-hour clock such as 07:00-15:30", text)
+}
+
+// Says so if a range's start, or else its end, is a time such as 1:00.
+fn doubt(range: Str) -> Mistake? {
+  (start, end) = range.cut('-')
+  clock_doubt(start) else clock_doubt(try end)
+}
+
+fn clock_doubt(text: Str) -> Mistake? {
+  morning = try clock(text)
+  if text.find(':') != 1 or not (60 <= morning < 6 * 60) { return none }
+  choices = "{clock_text(morning)} or {clock_text(morning + 12 * 60)}"
+  Mistake { message: "{text} could be morning or afternoon. Write {choices}" }
 }
 
 fn clock(text: Str) -> MinuteOfDay? {

@@ -51,3 +51,17 @@ test "each time of day is read on the 24-hour clock, unless it's 1:00 to 5:59" {
     }
   }
 }
+
+test "a doubtful start is reported first, then a doubtful end, then anything else" {
+  expect clock_range(each("1:00-3:30", "1:00-0:30", "1:00-noon", "1:00")) fails Mistake {
+    message: "1:00 could be morning or afternoon. Write 01:00 or 13:00",
+  }
+
+  expect clock_range(each("7:00-3:30", "25:00-3:30", "noon-3:30")) fails Mistake {
+    message: "3:30 could be morning or afternoon. Write 03:30 or 15:30",
+  }
+
+  // These aren't times in the morning or the afternoon.
+  range = each("1:60-9:00", "1:0-9:00", "1-9")
+  expect clock_range(range) fails expected("times on a 24-hour clock such as 07:00-15:30", range)
+}
