@@ -166,3 +166,34 @@ test "hours from 6:00 on need no leading zero, and ranges may touch" with scenar
     expect run_den("hours mon-fri 6:00-9:00 9:00-12:00") == CommandResult { stdout: expected }
   })
 }
+
+test "hours that are out of order get no plan" with scenarios {
+  advice = "Write hours in order on a 24-hour clock, and give those after midnight to the next day"
+  with_tool(() => {
+    expect run_den("hours mon-fri 22:00-24:00 00:00-06:00")
+      == refusal(1, "line 2: 00:00-06:00 comes before 22:00-24:00. {advice}")
+    expect run_den("hours mon-fri 07:00-12:00 01:00-03:30")
+      == refusal(1, "line 2: 01:00-03:30 comes before 07:00-12:00. {advice}")
+    expect run_den("hours mon-fri 07:00-12:00 06:00-08:00")
+      == refusal(1, "line 2: 06:00-08:00 overlaps other hours on monday")
+  })
+}
+
+test "a night shift on two lines begins in the evening, whichever line is first" with scenarios {
+  expected = """
+    Mon 2027-01-11
+      22:00-24:00  2h  Den     tape  dries 18h, until Tue 2027-01-12 18:00
+
+    Tue 2027-01-12
+      00:00-05:00  5h  (wait)
+      22:00-23:00  1h  Den     sand
+
+    Work ends Tue 2027-01-12 23:00, after 3h of labor and 5h of waiting.
+
+    """
+  (evenings, mornings) = ("hours mon-fri 22:00-24:00", "hours tue-sat 0:00-05:00")
+  with_tool(() => {
+    expect run_den("{evenings}\n{mornings}") == CommandResult { stdout: expected }
+    expect run_den("{mornings}\n{evenings}") == CommandResult { stdout: expected }
+  })
+}
