@@ -117,9 +117,7 @@ fn Draft.read_start(edit self, words: [Str]) {
 
 fn Draft.read_hours(edit self, words: [Str]) {
   claim every hours in @hours { (old @hours).has(hours) or says_hours(words, hours) }
-  claim if succeeds {
-    words.size >= 2 and every range in words[1..] { values.has_clear_times(range) }
-  }
+  claim if succeeds { words.size >= 2 and are_clear_ranges(words[1..]) }
 
   if words.size < 2 {
     fail mistake("write this as: hours mon-fri 07:00-12:00 12:30-15:30")

@@ -178,6 +178,15 @@ test "a mistake in the calendar or the table is reported with its line" {
   expect problem("\npaint").starts_with(`5: "paint" isn't one of`)
 }
 
+test "a line of three ranges is accepted just if its times are in the order of the day" {
+  times = ["00:00", "06:00", "12:00", "22:00", "24:00"]
+  picked = List.filled_by(6, _ => each(times))
+  ranges = picked.chunks(2).map(ends => ends.join("-"))
+  is_in_order = picked.is_sorted() and picked.chunks(2).all(ends => ends[0] != ends[1])
+  found = problem("hours wed-fri {ranges.join(" ")}\nroom A\nhumidity 60%\nsand 1h")
+  expect (found == "none") == is_in_order
+}
+
 test "a slip in a dry line's first pair is reported, and isn't taken for part of the name" {
   first_pair = each("70 40h", "70%40h", "70%: 40h")
   room = "room A\nhumidity 70%\ncoat tape 1h"

@@ -39,6 +39,19 @@ spec fn says_hours(words: [Str], hours: Hours) -> Bool {
     }
 }
 
+// No range could be the afternoon written as the morning, or the next day written as this one.
+spec fn are_clear_ranges(ranges: [Str]) -> Bool {
+  (every range in ranges { values.has_clear_times(range) }) and every at in 0..ranges.size {
+    every left in 0..at { ends_by_start_of(ranges[left], ranges[at]) }
+  }
+}
+
+spec fn ends_by_start_of(left: Str, right: Str) -> Bool {
+  values.clock_range(left) returns earlier
+    and values.clock_range(right) returns later
+    and earlier.1 <= later.0
+}
+
 spec fn says_entry(words: [Str], key: Str, entry: Entry) -> Bool {
   begins_with(words, "dry")
     and drying_line(words[1..]) returns row
@@ -76,7 +89,7 @@ spec fn Draft.has_line(self, line: Int, words: [Str], room: Int) -> Bool {
   } else if begins_with(words, "start") {
     words.size == 2 and values.date(words[1]) returns date and @first_day == date
   } else if begins_with(words, "hours") {
-    words.size >= 3 and every range in words[2..] { values.has_clear_times(range) }
+    words.size >= 3 and are_clear_ranges(words[2..])
   } else if begins_with(words, "off") {
     every word in words[1..] { values.date(word) returns date and @days_off.has(date) }
   } else if begins_with(words, "dry") {
