@@ -3,7 +3,7 @@ part job_file_rules
 
 import time { Date }
 import unicode
-import ./calendar { Calendar, Hours }
+import ./calendar { Calendar, Hours, MinuteOfDay, Weekday }
 import ./drying { Entry, Humidity }
 import ./job { Job, Room, Step }
 import ./units { Labor }
@@ -123,20 +123,42 @@ fn Draft.read_hours(edit self, words: [Str]) {
     fail mistake("write this as: hours mon-fri 07:00-12:00 12:30-15:30")
   }
 
-  for weekday in values.weekdays(words[0]) {
-    for range in words[1..] {
-      (start, end) = values.clock_range(range)
-      if start >= end {
-        fail mistake("{range} has to end after it starts. Split a night shift at 24:00")
-      }
+  for at, weekday in values.weekdays(words[0]) {
+    invariant at == 0 or are_clear_ranges(words[1..])
 
-      hours = Hours { weekday, start, end }
-      if @hours.any(other => other.overlaps(hours)) {
-        fail mistake("{range} overlaps other hours on {weekday.name}")
-      }
+    @add_ranges(weekday, words[1..])
+  }
+}
 
-      @hours.push(hours)
+fn Draft.add_ranges(edit self, weekday: Weekday, ranges: [Str]) {
+  claim if succeeds { are_clear_ranges(ranges) }
+
+  var previous_end: MinuteOfDay = 0
+  for at, range in ranges {
+    invariant are_clear_ranges(ranges[..at])
+    invariant every done in ranges[..at] {
+      values.clock_range(done) returns times and times.1 <= previous_end
     }
+
+    (start, end) = values.clock_range(range)
+    if start >= end {
+      fail mistake("{range} has to end after it starts. Split a night shift at 24:00")
+    }
+
+    hours = Hours { weekday, start, end }
+    if @hours.any(other => other.overlaps(hours)) {
+      fail mistake("{range} overlaps other hours on {weekday.name}")
+    }
+
+    @hours.push(hours)
+    if start < previous_end {
+      fail mistake(
+        "{range} comes before {ranges[at - 1]}. Write hours in order on a 24-hour clock, "
+          + "and give those after midnight to the next day"
+      )
+    }
+
+    previous_end = end
   }
 }
 

@@ -94,7 +94,7 @@ test "a comment that ends with a lone CR doesn't hide the door on the next line"
 }
 
 test "a night shift runs through midnight" with scenarios {
-  nights = closet.replace("mon-fri 07:00-12:00 12:30-15:30", "mon-sun 22:00-24:00 00:00-04:00")
+  nights = closet.replace("mon-fri 07:00-12:00 12:30-15:30", "mon-sun 00:00-04:00 22:00-24:00")
   with_tool(() => {
     expect run_command("-", input: nights).stdout.contains("22:00-24:00  2h  Closet  tape (2 of 2)")
   })

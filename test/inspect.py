@@ -24,7 +24,7 @@ ZONES = [
 WEEKDAYS = ["mon", "tue", "wed", "thu", "fri", "sat", "sun"]
 WEEKS = [
     {day: ["07:00-12:00", "12:30-15:30"] for day in WEEKDAYS[:5]} | {"sat": ["20:00-24:00"]},
-    {day: ["22:00-24:00", "03:00-06:00"] for day in WEEKDAYS},
+    {day: ["03:00-06:00", "22:00-24:00"] for day in WEEKDAYS},
     {"sun": ["08:00-10:00", "10:00-10:15"], "wed": ["00:00-24:00"]},
     {day: ["00:00-24:00"] for day in WEEKDAYS},
 ]
