@@ -123,14 +123,38 @@ fn Draft.read_hours(edit self, words: [Str]) {
     fail mistake("write this as: hours mon-fri 07:00-12:00 12:30-15:30")
   }
 
-  for at, weekday in values.weekdays(words[0]) {
-    invariant at == 0 or are_clear_ranges(words[1..])
+  // Either way makes every check. They differ only in which of two mistakes they meet first, and
+  // NOTES.md says which that has to be.
+  weekdays = values.weekdays(words[0])
+  ranges = words[1..]
+  if could_mislead(ranges) {
+    @add_ranges(weekdays, ranges)
+  } else {
+    for at, weekday in weekdays {
+      invariant at == 0 or are_clear_ranges(ranges)
 
-    @add_ranges(weekday, words[1..])
+      @add_ranges([weekday], ranges)
+    }
   }
 }
 
-fn Draft.add_ranges(edit self, weekday: Weekday, ranges: [Str]) {
+// Whether there's a doubtful time, or a range that's out of order.
+fn could_mislead(ranges: [Str]) -> Bool {
+  for at, range in ranges {
+    if values.doubt(range) is not none { return true }
+    if at > 0 and lies_before(range, ranges[at - 1]) { return true }
+  }
+
+  false
+}
+
+fn lies_before(range: Str, other: Str) -> Bool {
+  (start, end) = values.clock_range(range) catch _ { return false }
+  (other_start, _) = values.clock_range(other) catch _ { return false }
+  start < end <= other_start
+}
+
+fn Draft.add_ranges(edit self, weekdays: [Weekday], ranges: [Str]) {
   claim if succeeds { are_clear_ranges(ranges) }
 
   var previous_end: MinuteOfDay = 0
@@ -145,12 +169,16 @@ fn Draft.add_ranges(edit self, weekday: Weekday, ranges: [Str]) {
       fail mistake("{range} has to end after it starts. Split a night shift at 24:00")
     }
 
-    hours = Hours { weekday, start, end }
-    if @hours.any(other => other.overlaps(hours)) {
-      fail mistake("{range} overlaps other hours on {weekday.name}")
+    for weekday in weekdays {
+      hours = Hours { weekday, start, end }
+      if @hours.any(other => other.overlaps(hours)) {
+        fail mistake("{range} overlaps other hours on {weekday.name}")
+      }
+
+      @hours.push(hours)
     }
 
-    @hours.push(hours)
+    // This comes after the overlaps, so here the range lies wholly before the last one.
     if start < previous_end {
       fail mistake(
         "{range} comes before {ranges[at - 1]}. Write hours in order on a 24-hour clock, "

@@ -187,6 +187,32 @@ test "a line of three ranges is accepted just if its times are in the order of t
   expect (found == "none") == is_in_order
 }
 
+test "a range that's out of order and also overlaps or runs backward is reported for that" {
+  expect problem("hours wed 07:00-09:00 13:00-15:00 08:00-10:00")
+    == "4: 08:00-10:00 overlaps other hours on wednesday"
+  expect problem("hours sun-mon 22:00-24:00 06:00-08:00")
+    == "4: 06:00-08:00 overlaps other hours on monday"
+  expect problem("hours wed 13:00-15:00 09:00-08:00").starts_with("4: 09:00-08:00 has to end after")
+}
+
+test "a line with a doubtful time or a range out of order is judged from left to right" {
+  // The first range overlaps only on the line's second day.
+  expect problem("hours sun-mon 08:00-09:00 {each("1:00-3:30", "06:00-07:00", "noon 1:00-3:30")}")
+    == "4: 08:00-09:00 overlaps other hours on monday"
+  expect problem("hours wed 09:00-08:00 1:00-3:30").starts_with("4: 09:00-08:00 has to end after")
+  expect problem("hours wed 12:00-15:00 07:00-12:00 1:00-3:30")
+    .starts_with("4: 07:00-12:00 comes before 12:00-15:00.")
+  expect problem("hours wed 1:00-3:30 00:00-00:30").starts_with("4: 1:00 could be")
+  expect problem("hours wed 07:00-12:00 06:00-5:00").starts_with("4: 5:00 could be")
+}
+
+test "any other hours line is judged a day at a time" {
+  expect problem("hours sun-mon 08:00-09:00 08:30-10:00")
+    == "4: 08:30-10:00 overlaps other hours on sunday"
+  expect problem("hours sun-mon 08:00-09:00 07:00-06:00")
+    .starts_with("4: 07:00-06:00 has to end after")
+}
+
 test "a slip in a dry line's first pair is reported, and isn't taken for part of the name" {
   first_pair = each("70 40h", "70%40h", "70%: 40h")
   room = "room A\nhumidity 70%\ncoat tape 1h"
