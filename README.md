@@ -80,6 +80,13 @@ Work ends Thu 2027-01-14 07:30, after 14h15m of labor and 10h15m of waiting.
 | `sand 45m` | Sanding, and its labor. |
 | `# a note` | A comment, on a line of its own. |
 
+A time from `1:00` to `5:59` could be morning or afternoon, so it's refused: write `01:00` or `13:00`.
+No rule can tell what every foreman meant, and any other time is read on the 24-hour clock. So an
+evening crew's `6:00-9:00` is planned for the morning, with no warning. Write `18:00-21:00`.
+
+The ranges of one `hours` line have to be in the order of the day. They may touch, but not overlap.
+Separate `hours` lines may come in any order.
+
 Hours and days off go by the calendar day, so split a night shift at midnight. Five nights from
 Monday are `hours mon-fri 22:00-24:00` and `hours tue-sat 00:00-06:00`.
 
@@ -110,10 +117,12 @@ that prints a plan. That a good file gets a plan, with no crash, is only tested.
   above. The table has one entry for each of a `dry` line's pieces between commas, and no others.
 - Every name in an `adjoins` line makes the two rooms adjoin, both ways.
 - The calendar has the `start` date and every day off, and no hours that the file doesn't give.
+- No range of an `hours` line starts or ends with a one-digit hour from 1 to 5, and each one ends by
+  the time that those to its right start.
 
 Splitting the file into lines and words is only tested. So is reading a single value: `1h30m`,
 `55%`, a date, a range of days or times, or the name and numbers on a `dry` line. So are the
-refusals, such as of two rooms with one name.
+other refusals, such as of two rooms with one name, and which mistake is reported, in what words.
 
 **The plan keeps the rules** (src/rules.stet and src/calendar.stet).
 - Nobody sands while that room or an adjoining one has wet compound.
