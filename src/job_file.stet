@@ -159,7 +159,6 @@ fn Draft.add_ranges(edit self, weekdays: [Weekday], ranges: [Str]) {
 
   var previous_end: MinuteOfDay = 0
   for at, range in ranges {
-    invariant are_clear_ranges(ranges[..at])
     invariant every done in ranges[..at] {
       values.clock_range(done) returns times and times.1 <= previous_end
     }

@@ -65,6 +65,8 @@ pub fn rows(plan: Plan) -> List<Row> {
 
     for part, stint in task.time.stints {
       invariant every done in 0..part { has_row(found, index, done) }
+
+      // The rows so far leave no working time before `now` uncovered.
       invariant one_row_at_a_time(found) and fill_shifts(found, plan.shifts, now)
       invariant if part == 0 {
         now <= task.time.start
