@@ -1,9 +1,7 @@
 # Notes
 
 ## Open questions
-- May every `hours` line be judged from left to right? Today only one with a doubtful time or a range
-  out of order is, since all other jobs had to keep their refusals. It only changes which of a line's
-  two mistakes is reported, and `read_hours` would be simpler.
+None.
 
 ## Rules that must always hold
 1. Nobody sands while that room, or one that adjoins it, has wet compound.
@@ -11,8 +9,13 @@
 3. A coat's drying time comes from my table and that room's humidity, and is never a hopeful guess.
 4. The crew is never in two rooms at once.
 5. The crew never works outside its hours.
-6. Every step of every room is planned once, in order, with all of its labor.
+6. Every step that isn't done is planned once, in order, with all of the labor that it has left.
 7. An `hours` line with a one-digit hour from 1 to 5, or with ranges out of order, never gets a plan.
+8. A coat that's done or begun is as safe as a planned one: no later step in its room, and no sanding
+   there or next door, until it's finished and has had its full drying time.
+9. Nothing is planned before the start, and no done work is planned again.
+10. A job with no start time and no `done` or `left` line gets the plan that it got before those
+    were added.
 
 ## Other rules
 - The search shortens the time until the crew's last minute of work. If a room ends with a coat, that
@@ -30,11 +33,18 @@
 - Lengths of time are whole minutes, written with h and m. Labor is at least a minute.
 - Only a file's first mistake is reported, and then no plan is printed. Overlapping hours, a repeated
   room or table entry, and a room with no steps or that adjoins itself are mistakes.
-- An `hours` line with a doubtful time, such as 1:00, or a range out of order is judged from left to
-  right. Any other is judged a day at a time, and from left to right within the day.
+- An `hours` line is judged from left to right.
 - Within a range, a doubtful start is reported first, then a doubtful end, a time that can't be read,
   an end that isn't after the start, an overlap, and last its order. `1:60` isn't a time at all.
 - A shift may lose time on the night that the clocks change, so long as no work falls outside its
   hours. One that starts or ends in an hour that they skip or repeat gets the later start and the
   earlier end. If they jump out of its hours and back, it ends at the jump.
-- A job is refused if its work or drying would run past 24 December 9999.
+- A job is refused if its start, its work or its drying would be past 24 December 9999.
+- A `done` or `left` line is about its room's latest step, even if other lines come between them.
+- A `done` time is compared with the start as soon as both are read. If `start` is further down, that
+  waits for the end of the file, as looking up a name does.
+- A time that the clocks skip is read by the clock from before the jump. If they go from 02:00 to
+  03:00, 02:30 means 03:30. But if they skip midnight, a start with no time is the day's first minute.
+- The crew never waits while a begun coat is ready. While that coat's room is still drying, it may
+  start another step, and then finishes that step first.
+- A job whose steps are all done still needs its `start` and `hours` lines.
