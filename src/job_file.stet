@@ -123,40 +123,8 @@ fn Draft.read_hours(edit self, words: [Str]) {
     fail mistake("write this as: hours mon-fri 07:00-12:00 12:30-15:30")
   }
 
-  // Either way makes every check. They differ only in which of two mistakes they meet first, and
-  // NOTES.md says which that has to be.
   weekdays = values.weekdays(words[0])
   ranges = words[1..]
-  if could_mislead(ranges) {
-    @add_ranges(weekdays, ranges)
-  } else {
-    for at, weekday in weekdays {
-      invariant at == 0 or are_clear_ranges(ranges)
-
-      @add_ranges([weekday], ranges)
-    }
-  }
-}
-
-// Whether there's a doubtful time, or a range that's out of order.
-fn could_mislead(ranges: [Str]) -> Bool {
-  for at, range in ranges {
-    if values.doubt(range) is not none { return true }
-    if at > 0 and lies_before(range, ranges[at - 1]) { return true }
-  }
-
-  false
-}
-
-fn lies_before(range: Str, other: Str) -> Bool {
-  (start, end) = values.clock_range(range) catch _ { return false }
-  (other_start, _) = values.clock_range(other) catch _ { return false }
-  start < end <= other_start
-}
-
-fn Draft.add_ranges(edit self, weekdays: [Weekday], ranges: [Str]) {
-  claim if succeeds { are_clear_ranges(ranges) }
-
   var previous_end: MinuteOfDay = 0
   for at, range in ranges {
     invariant every done in ranges[..at] {

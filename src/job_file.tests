@@ -40,7 +40,7 @@ test "a file becomes a job and a calendar" {
   expect file.job.neighbors == [[1], [0]]
   expect "{file.calendar.first_day}" == "2027-01-11" and file.calendar.days_off.size == 2
   expect file.calendar.hours.map(hours => (hours.weekday, hours.start, hours.end))
-    == [(:monday, 420, 720), (:monday, 750, 930), (:tuesday, 420, 720), (:tuesday, 750, 930)]
+    == [(:monday, 420, 720), (:tuesday, 420, 720), (:monday, 750, 930), (:tuesday, 750, 930)]
 }
 
 // All that Unicode says must end a line. Text that's pasted from other programs may mix them.
@@ -206,11 +206,9 @@ test "a line with a doubtful time or a range out of order is judged from left to
   expect problem("hours wed 07:00-12:00 06:00-5:00").starts_with("4: 5:00 could be")
 }
 
-test "any other hours line is judged a day at a time" {
-  expect problem("hours sun-mon 08:00-09:00 08:30-10:00")
-    == "4: 08:30-10:00 overlaps other hours on sunday"
-  expect problem("hours sun-mon 08:00-09:00 07:00-06:00")
-    .starts_with("4: 07:00-06:00 has to end after")
+test "any other hours line is judged from left to right too" {
+  expect problem("hours sun-mon 08:00-09:00 {each("08:30-10:00", "07:00-06:00", "noon")}")
+    == "4: 08:00-09:00 overlaps other hours on monday"
 }
 
 test "a slip in a dry line's first pair is reported, and isn't taken for part of the name" {

@@ -88,7 +88,7 @@ pub fn clock_range(text: Str) -> (MinuteOfDay, MinuteOfDay) {
 }
 
 // Says so if a range's start, or else its end, is a time such as 1:00.
-pub fn doubt(range: Str) -> Mistake? {
+fn doubt(range: Str) -> Mistake? {
   (start, end) = range.cut('-')
   clock_doubt(start) else clock_doubt(try end)
 }
