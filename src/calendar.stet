@@ -120,10 +120,34 @@ fn first_second_outside(date: Date, hours: Hours, start: Time, local: Zone) -> I
   }
 }
 
+// A date and a time, as the foreman wrote them.
+pub data WallTime { date: Date, minute: MinuteOfDay }
+
+// If the clocks skip this time or show it twice, it means the later moment. The result may be after
+// the last Time.
+pub fn WallTime.real_minute(self, local: Zone) -> Int {
+  // Only 24:00 on the last day of 9999 has no reading, and that's after every other time.
+  (_, latest) = readings(@date, @minute, local) else return Int.max_value()
+  latest.seconds().ceil_div(60)
+}
+
+// A start with no time is 00:00. But if the clocks go from 23:30 to 00:30, that would mean 01:00,
+// and the crew would lose the start of its day.
+pub fn start_minute(date: Date, minute: MinuteOfDay?, local: Zone) -> Int {
+  if minute is none and local.to_moment(midnight_of(date)) is :skipped(_, _) {
+    return local.start_of_day(date).seconds().ceil_div(60)
+  }
+
+  WallTime { date, minute: minute else 0 }.real_minute(local)
+}
+
+fn midnight_of(date: Date) -> LocalTime {
+  LocalTime { date, time: TimeOfDay.from_ms_since_midnight(0) }
+}
+
 // Returns the earliest and the latest moment that a time on the wall could mean.
 fn readings(date: Date, minute: MinuteOfDay, local: Zone) -> (Moment, Moment)? {
-  midnight = LocalTime { date, time: TimeOfDay.from_ms_since_midnight(0) }
-  match local.to_moment(try midnight.plus(1m * minute)) {
+  match local.to_moment(try midnight_of(date).plus(1m * minute)) {
     :unique(moment) => (moment, moment)
     :ambiguous(early, late) | :skipped(early, late) => (early, late)
   }

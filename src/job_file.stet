@@ -3,13 +3,14 @@ part job_file_rules
 
 import time { Date }
 import unicode
+import zone { Zone }
 import ./calendar { Calendar, Hours, MinuteOfDay, Weekday }
 import ./drying { Entry, Humidity }
 import ./job { Job, Room, Step }
-import ./units { Labor }
+import ./units { Labor, Time }
 import ./values { Mistake }
 
-pub data JobFile { job: Job, calendar: Calendar }
+pub data JobFile { job: Job, calendar: Calendar, start: Time }
 
 // `line` is none if something is missing from the whole file.
 pub data BadFile { line: Int?, message: Text }
@@ -28,6 +29,7 @@ data RoomDraft {
 // The maps' keys come from unicode.name_key.
 data Draft {
   first_day: Date? = none,
+  start_time: MinuteOfDay? = none,
   hours: List<Hours> = [],
   days_off: Set<Date> = Set(),
   drying: Map<Text, List<Entry>> = Map(),
@@ -35,14 +37,17 @@ data Draft {
   room_positions: Map<Text, Size> = Map(),
 }
 
-pub fn parse(bytes: [u8]) -> JobFile {
+pub fn parse(bytes: [u8], local: Zone) -> JobFile {
   claim if succeeds {
     words_by_line(bytes) returns lines
-      and any draft: Draft { draft.is_record_of(lines) and draft.gives(result) }
+      and any draft: Draft { draft.is_record_of(lines) and draft.gives(result, local) }
   }
 
   draft = read_lines(words_by_line(bytes))
-  JobFile { calendar: draft.calendar(), job: draft.job() }
+  crew = draft.calendar()
+  job = draft.job()
+  start = calendar.start_minute(crew.first_day, draft.start_time, local)
+  JobFile { job, calendar: crew, start: Time.of(start) else fail too_late() }
 }
 
 fn words_by_line(bytes: [u8]) -> List<List<Str>> {
@@ -110,9 +115,10 @@ fn Draft.read_line(edit self, line: Int, words: [Str]) {
 }
 
 fn Draft.read_start(edit self, words: [Str]) {
-  [date] = words else fail mistake("write this as: start 2027-01-11")
+  if not (1 <= words.size <= 2) { fail mistake("write this as: start 2027-01-11") }
   if @first_day is not none { fail mistake("the job already has a start date") }
-  @first_day = values.date(date)
+  @first_day = values.date(words[0])
+  @start_time = if words.get(1) is some(clock) { values.time_of_day(clock) } else { none }
 }
 
 fn Draft.read_hours(edit self, words: [Str]) {
@@ -246,6 +252,8 @@ fn RoomDraft.read_sand(edit self, line: Int, words: [Str]) {
 fn missing(keyword: Str) -> BadFile {
   BadFile { line: none, message: "the job file has no \"{keyword}\" line" }
 }
+
+fn too_late() -> BadFile { BadFile { line: none, message: units.too_late } }
 
 fn Draft.calendar(self) -> Calendar {
   first_day = @first_day else fail missing("start")

@@ -23,8 +23,10 @@ const whole = header + """
   dry hot mud 90% 1h30m
   """
 
+fn parse_in_utc(bytes: [u8]) -> JobFile { parse(bytes, Zone.new_utc()) }
+
 test "a file becomes a job and a calendar" {
-  file = parse(each(whole, "\u{feff}" + whole.replace("\n", "\r\n")))
+  file = parse_in_utc(each(whole, "\u{feff}" + whole.replace("\n", "\r\n")))
   expect file.job.rooms == [
     Room {
       name: "Bedroom #2",
@@ -53,7 +55,7 @@ test "every line counts, however the lines end and whatever notes are among them
     for written in [note, line] { text.add(written + try rng.choice(line_breaks)) }
   }
 
-  (file, plain) = (parse(text), parse(whole))
+  (file, plain) = (parse_in_utc(text), parse_in_utc(whole))
   expect file.job == plain.job and file.calendar == plain.calendar
 }
 
@@ -65,7 +67,7 @@ test "a no-break space, as in text from an e-mail, is a space like any other" {
     whole.replace(" ", space),
   )
 
-  expect parse(pasted).job == parse(whole).job
+  expect parse_in_utc(pasted).job == parse_in_utc(whole).job
 }
 
 // A table may have entries at 20%, 40%, 60% and 80%, and its times needn't rise.
@@ -141,7 +143,7 @@ test "a job reads back as it's written, unless its table falls short" (
       } else if time_by_hand(tables[Int(step.work)], room.tenths * 10) is some(minutes) {
         steps.push(Step { work: :coat(coat_names[Int(step.work)], minutes), labor: step.labor })
       } else {
-        expect parse(text) fails BadFile { .. }
+        expect parse_in_utc(text) fails BadFile { .. }
         return
       }
     }
@@ -149,7 +151,7 @@ test "a job reads back as it's written, unless its table falls short" (
     expected.push(Room { name: room_names[at], steps })
   }
 
-  job = parse(text).job
+  job = parse_in_utc(text).job
   expect job.rooms == expected
   for a in 0..3 {
     expect job.neighbors[a].sorted()
@@ -159,7 +161,7 @@ test "a job reads back as it's written, unless its table falls short" (
 
 // Returns what's wrong with a file that has these lines from line 4 on.
 fn problem(lines: Str) -> Text {
-  _ = parse(header + lines) catch bad { return "{bad.line else 0}: {bad.message}" }
+  _ = parse_in_utc(header + lines) catch bad { return "{bad.line else 0}: {bad.message}" }
   "none"
 }
 
@@ -243,17 +245,17 @@ test "each kind of line break counts as one line in a mistake's place" {
 }
 
 test "a file needs a start, hours and a room, in UTF-8" {
-  expect parse("") fails missing("start")
-  expect parse("start 2027-01-11") fails missing("hours")
-  expect parse(header) fails missing("room")
-  expect parse([0xff]) fails BadFile { line: none, message: "the job file isn't UTF-8 text" }
+  expect parse_in_utc("") fails missing("start")
+  expect parse_in_utc("start 2027-01-11") fails missing("hours")
+  expect parse_in_utc(header) fails missing("room")
+  expect parse_in_utc([0xff]) fails BadFile { line: none, message: "the job file isn't UTF-8 text" }
 }
 
 test "a damaged file is read or refused, and never crashes" (position: u16, new_byte: u8?) {
   var bytes = copy whole.bytes
   index = Int(position) % bytes.size
   if new_byte is some(byte) { bytes[index] = byte } else { bytes.truncate(index) }
-  _ = parse(bytes) catch bad {
+  _ = parse_in_utc(bytes) catch bad {
     expect not bad.message.is_empty()
     return
   }

@@ -72,6 +72,17 @@ spec fn Draft.has_drying_line(self, words: [Str]) -> Bool {
     and every entry in row.entries { @has_entry(unicode.name_key(row.name), entry) }
 }
 
+spec fn Draft.has_start(self, words: [Str]) -> Bool {
+  1 <= words.size <= 2
+    and values.date(words[0]) returns date
+    and @first_day == date
+    and if words.size == 1 {
+      @start_time is none
+    } else {
+      values.time_of_day(words[1]) returns minute and @start_time == minute
+    }
+}
+
 spec fn Draft.has_line(self, line: Int, words: [Str], room: Int) -> Bool {
   is_in_a_room = 0 <= room < @rooms.size
   if begins_with(words, "room") {
@@ -87,7 +98,7 @@ spec fn Draft.has_line(self, line: Int, words: [Str], room: Int) -> Bool {
   } else if is_step_line(words) {
     is_in_a_room and any step in @rooms[room].steps { step.line == line }
   } else if begins_with(words, "start") {
-    words.size == 2 and values.date(words[1]) returns date and @first_day == date
+    @has_start(words[1..])
   } else if begins_with(words, "hours") {
     words.size >= 3 and are_clear_ranges(words[2..])
   } else if begins_with(words, "off") {
@@ -154,7 +165,8 @@ spec fn Draft.is_record_of(self, lines: [List<Str>]) -> Bool {
 
 // The next few say what reading one line may do. To begin with, it loses nothing.
 spec fn Draft.keeps(self, earlier: Draft) -> Bool {
-  (earlier.first_day is none or @first_day == earlier.first_day)
+  (earlier.first_day is none
+      or (@first_day == earlier.first_day and @start_time == earlier.start_time))
     and (every date in earlier.days_off { @days_off.has(date) })
     and (every key, entries in earlier.drying {
       every entry in entries { @has_entry(key, entry) }
@@ -248,10 +260,11 @@ spec fn Draft.knows_positions(self) -> Bool {
   }
 }
 
-spec fn Draft.gives(self, file: JobFile) -> Bool {
+spec fn Draft.gives(self, file: JobFile, local: Zone) -> Bool {
   @gives_rooms(file.job)
     and @gives_doors(file.job)
     and @first_day == file.calendar.first_day
+    and file.start == calendar.start_minute(file.calendar.first_day, @start_time, local)
     and @hours == file.calendar.hours
     and identical(@days_off, file.calendar.days_off)
 }

@@ -3,9 +3,11 @@ import cli
 import io
 import system
 import zone { Zone }
+import ./booking
 import ./job_file { JobFile }
 import ./report
 import ./search
+import ./units
 
 // Plans one drywall crew's taping, coating and sanding, day by day.
 //
@@ -41,13 +43,18 @@ fn daily_plan(file: JobFile, local: Zone) -> Text? {
     }
   }
 
+  // Every row is in a shift, so neither work nor waiting comes before the start.
+  claim before report.text(plan, _) {
+    every shift in plan.shifts { file.start <= shift.start }
+  }
+
   claim if result is some(text) {
     any report.text(_, _) returned written { written == text }
   }
 
   var days: Size = 32
   loop {
-    shifts = file.calendar.shifts(local, days)
+    shifts = booking.working_time(file.calendar.shifts(local, days), file.start, units.last_minute)
     if search.short_plan(file.job, shifts) is some(plan) { return report.text(plan, local) }
     if file.calendar.first_day.plus_days(days) is none { return none }
     days *= 2
@@ -60,12 +67,14 @@ fn complain(exit_code: u8, message: Str) -> u8 {
 
 fn main() -> u8 {
   // What's printed is the plan for the file that was read, and success means that it's all out.
-  claim before job_file.parse(parsed) {
+  claim before job_file.parse(parsed, _) {
     any io.Reader.read_all(_, _) returned input { parsed == input }
   }
 
-  claim before daily_plan(planned, _) {
-    any job_file.parse(_) returned parsed { identical(planned, parsed) }
+  claim before daily_plan(planned, planned_in) {
+    any job_file.parse(_, read_in) returned parsed {
+      identical(planned, parsed) and identical(planned_in, read_in)
+    }
   }
 
   claim before io.write_stdout(printed) {
@@ -81,12 +90,12 @@ fn main() -> u8 {
   options = cli.read<Options>("jointcoat") catch e { return cli.report(e) }
   local = zone.local(system.time_zone()) catch e { return complain(2, "{e}") }
   bytes = io.reader_or_stdin(options.file.path()).read_all() catch e { return complain(2, "{e}") }
-  file = job_file.parse(bytes) catch bad {
+  file = job_file.parse(bytes, local) catch bad {
     place = if bad.line is some(line) { "line {line}: " } else { "" }
     return complain(1, "{place}{bad.message}")
   }
 
-  text = daily_plan(file, local) else return complain(1, "the job runs to the end of the year 9999")
+  text = daily_plan(file, local) else return complain(1, units.too_late)
   io.write_stdout(text) catch e { return complain(3, "the plan wasn't fully written: {e}") }
   0
 }

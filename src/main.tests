@@ -197,3 +197,58 @@ test "a night shift on two lines begins in the evening, whichever line is first"
     expect run_den("{mornings}\n{evenings}") == CommandResult { stdout: expected }
   })
 }
+
+fn run_closet_from(start: Str) -> CommandResult {
+  run_command("-", input: closet.replace("2027-03-12", start))
+}
+
+test "no work or waiting comes before the start's time" with scenarios {
+  expected = """
+    Fri 2027-03-12
+      11:00-12:00  1h  Closet  tape (1 of 3)
+      12:30-15:30  3h  Closet  tape (2 of 3)
+
+    Mon 2027-03-15
+    """
+  with_tool(() => {
+    expect run_closet_from("2027-03-12 11:00").stdout.starts_with(expected)
+    expect run_closet_from("2027-03-12 {each("00:00", "7:00")}") == run_closet_from("2027-03-12")
+    expect run_closet_from("2027-03-11 {each("15:30", "24:00")}") == run_closet_from("2027-03-12")
+  })
+}
+
+test "a start's time is written as in hours" with scenarios {
+  with_tool(() => {
+    expect run_closet_from("2027-03-12 2:30")
+      == refusal(1, "line 1: 2:30 could be morning or afternoon. Write 02:30 or 14:30")
+    expect run_closet_from("2027-03-12 24:01")
+      == refusal(1, `line 1: expected a time on a 24-hour clock such as 15:30, but found "24:01"`)
+    expect run_closet_from("2027-03-12 10:00 am")
+      == refusal(1, "line 1: write this as: start 2027-01-11")
+    expect run_closet_from("9999-12-31{each("", " 24:00")}")
+      == refusal(1, "the job runs to the end of the year 9999")
+  })
+}
+
+// Returns the first row's times, for a crew that works these hours every day.
+fn first_row(rule: Str, start: Str, hours: Str = "00:00-24:00") -> Text {
+  job = "start {start}\nhours mon-sun {hours}\nroom Den\nhumidity 50%\nsand 10m"
+  run_command("TZ={rule} -", input: job).stdout.lines()[1].cut_text("  10m").0.trim()
+}
+
+test "a start that the clocks skip or show twice is the later moment" with scenarios {
+  with_tool(() => {
+    expect first_row("EST5EDT,M3.2.0,M11.1.0", "2027-03-14 02:30") == "03:30-03:40"
+    expect first_row("EST5EDT,M3.2.0,M11.1.0", "2027-11-07 01:30") == "01:30 (2nd)-01:40 (2nd)"
+    expect first_row("CST5CDT,M3.2.0/0,M11.1.0/1", "2027-11-07") == "00:00 (2nd)-00:10 (2nd)"
+  })
+}
+
+test "a start with no time has the whole day, even if the clocks skip midnight" with scenarios {
+  // On 10 April these clocks go from 23:30 to 00:30.
+  rule = "AAA0BBB,J100/23:30,J300"
+  with_tool(() => {
+    expect first_row(rule, "2027-04-11", "00:30-08:00") == "00:30-00:40"
+    expect first_row(rule, "2027-04-11 00:00", "00:30-08:00") == "01:00-01:10"
+  })
+}

@@ -87,6 +87,14 @@ pub fn clock_range(text: Str) -> (MinuteOfDay, MinuteOfDay) {
   fail expected("times on a 24-hour clock such as 07:00-15:30", text)
 }
 
+// Reads one time, such as 15:30.
+pub fn time_of_day(text: Str) -> MinuteOfDay {
+  claim if succeeds { not could_be_afternoon(text) }
+
+  if clock_doubt(text) is some(mistake) { fail mistake }
+  clock(text) else fail expected("a time on a 24-hour clock such as 15:30", text)
+}
+
 // Says so if a range's start, or else its end, is a time such as 1:00.
 fn doubt(range: Str) -> Mistake? {
   (start, end) = range.cut('-')
