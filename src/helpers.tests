@@ -1,10 +1,12 @@
 // Small jobs for the tests. Their minutes are few, so that a test can look at each one.
 import ./job { Job, Room, Step }
-import ./units { Labor, Minutes, Span }
+import ./units { Labor, Minutes, Span, Time }
 
 pub fn coat(labor: Labor, drying: Minutes) -> Step { Step { work: :coat("mud", drying), labor } }
 
 pub fn sand(labor: Labor) -> Step { Step { work: :sand, labor } }
+
+pub fn done_coat(dry_at: Time) -> Step { Step { ..coat(1, 1), state: :done(dry_at) } }
 
 pub fn job_of(rooms: [List<Step>], doors: [(Size, Size)] = []) -> Job {
   var job = Job.new(rooms.map(steps => Room { name: "room", steps }))

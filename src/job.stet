@@ -1,9 +1,13 @@
 // The rooms to finish, the steps that each needs, and which ones adjoin.
-import ./units { Labor, Minutes }
+import ./units { Labor, Minutes, Time }
 
 // A coat's drying time is the one for its room's humidity.
 pub type Work = coat(name: Text, drying: Minutes) | sand
-pub data Step { work: Work, labor: Labor }
+
+// How far a step had got at the start. Sanding is dry as soon as it's done.
+pub type State = to_do | done(dry_at: Time)
+
+pub data Step { work: Work, labor: Labor, state: State = :to_do }
 
 pub fn Step.drying(self) -> Minutes {
   match @work {
@@ -12,7 +16,26 @@ pub fn Step.drying(self) -> Minutes {
   }
 }
 
+// The steps that are done come first.
 pub data Room { name: Text, steps: List<Step> }
+  where every at in 1..steps.size { steps[at].state is :to_do or steps[at - 1].state is :done(_) }
+
+pub fn Room.done_count(self) -> Size {
+  @steps.find_where(step => step.state is not :done(_)) else @steps.size
+}
+
+pub fn Room.steps_left(self) -> [Step] { @steps[@done_count()..] }
+
+// Returns when all of the coats that are done are dry, or `start` if that's later.
+pub fn Room.dry_at(self, start: Time) -> Time {
+  var latest = start
+  for step in @steps {
+    :done(dry_at) = step.state else break
+    latest = max(latest, dry_at)
+  }
+
+  latest
+}
 
 // A room is known by its position in `rooms`.
 pub type Job { pub readonly rooms: List<Room>, pub readonly neighbors: List<List<Size>> }
@@ -36,7 +59,9 @@ pub fn Job.adjoin(edit self, a: Size, b: Size) {
 
 pub fn Job.step_count(self) -> Int { @rooms.sum(room => room.steps.size) }
 
-pub fn Job.labor(self) -> Int { @rooms.sum(room => room.steps.sum(step => Int(step.labor))) }
+pub fn Job.labor_left(self) -> Int {
+  @rooms.sum(room => room.steps_left().sum(step => Int(step.labor)))
+}
 
 test "rooms adjoin both ways, however often it's said" {
   var job = Job.new(List.filled(3, Room { name: "", steps: [] }))

@@ -5,6 +5,7 @@ import ./job { Job }
 import ./rules { Task }
 import ./units { Span, Time, are_in_order }
 
+// This counts what was done before the start, as well as the plan's tasks.
 data Progress { steps_done: Size, dry_at: Time }
 
 pub type Plan {
@@ -34,13 +35,18 @@ pub type Plan {
       and rules.dry_at(@job, task) <= @progress[task.room].dry_at
   }
   claim every room in 0..@progress.size {
-    every step in 0..@progress[room].steps_done { rules.has_step(@tasks, room, step) }
+    every step in 0..@progress[room].steps_done {
+      rules.is_done(@job, room, step) or rules.has_step(@tasks, room, step)
+    }
   }
 
 pub fn Plan.new(job: Job, shifts: [Span], start: Time) -> Plan {
   proved require are_in_order(shifts)
 
-  progress = List.filled(job.rooms.size, Progress { steps_done: 0, dry_at: start })
+  progress = job.rooms.map(room => {
+    Progress { steps_done: room.done_count(), dry_at: room.dry_at(start) }
+  })
+
   Plan { job, shifts, tasks: [], end: start, progress }
 }
 

@@ -1,4 +1,4 @@
-import ./helpers { coat, job_of, sand, short_days }
+import ./helpers { coat, done_coat, job_of, sand, short_days }
 
 // Returns when each task starts, if the rooms are taken in this order.
 fn starts(job: Job, order: [Size]) -> List<Int> {
@@ -37,4 +37,13 @@ test "a step that doesn't fit in the shifts isn't added" {
   var plan = Plan.new(job, shifts, 0)
   expect not plan.add(0)
   expect plan.tasks.is_empty() and not plan.is_complete()
+}
+
+test "a done coat isn't planned, and holds up its room even under one that's dry" {
+  expect starts(job_of([[done_coat(5), done_coat(each(-1, 2)), coat(1, 1)]]), [0]) == [5]
+}
+
+test "a done coat holds up sanding next door, though its room has no work left" {
+  job = job_of([[done_coat(5)], [coat(1, 0), sand(1)], [sand(1)]], [(0, 1), (1, 2)])
+  expect starts(job, [2, 1, 1]) == [0, 1, 5]
 }

@@ -52,7 +52,7 @@ fn day_headings(rows: [Row], local: Zone) -> List<Text> {
 }
 
 fn summary(plan: Plan, rows: [Row], local: Zone) -> Text {
-  labor = plan.job.labor()
+  labor = plan.job.labor_left()
   waiting = rows.sum(row => row.span.minutes()) - labor
   "\nWork ends {time_text(plan.end, local)}, "
     + "after {minutes_text(labor)} of labor and {minutes_text(waiting)} of waiting.\n"

@@ -82,8 +82,14 @@ pub spec fn has_step(tasks: [Task], room: Int, step: Int) -> Bool {
   any task in tasks { task.room == room and task.step == step }
 }
 
+pub spec fn is_done(job: Job, room: Int, step: Int) -> Bool {
+  0 <= room < job.rooms.size and job.rooms[room].steps.get(step)?.state is some(:done(_))
+}
+
 pub spec fn no_step_left_out(job: Job, tasks: [Task]) -> Bool {
   every room in 0..job.rooms.size {
-    every step in 0..job.rooms[room].steps.size { has_step(tasks, room, step) }
+    every step in 0..job.rooms[room].steps.size {
+      is_done(job, room, step) or has_step(tasks, room, step)
+    }
   }
 }

@@ -38,7 +38,7 @@ fn first_plan(job: Job, shifts: [Span]) -> Plan? {
   claim if result is some(plan) { is_whole_plan(plan, job, shifts) }
 
   var plan = Plan.new(job, shifts, (try shifts.first()).start)
-  var ahead = job.rooms.map(room => room.steps.sum(step => step.labor + step.drying()))
+  var ahead = job.rooms.map(room => room.steps_left().sum(step => step.labor + step.drying()))
   while not plan.is_complete() {
     room = (try openings(plan).min_by(opening => (opening.start, -ahead[opening.room]))).room
     step = job.rooms[room].steps[plan.steps_done(room)]
@@ -95,7 +95,8 @@ fn shift_minutes_used(plan: Plan) -> Int {
 // one is slow to lay out.
 fn try_count(plan: Plan) -> Int {
   steps = plan.tasks.size
-  cost = 1 + steps + (plan.shifts.size + plan.job.neighbors.sum(list => list.size)) / 8
+  done = plan.job.step_count() - steps
+  cost = 1 + steps + (done + plan.shifts.size + plan.job.neighbors.sum(list => list.size)) / 8
   min(effort / rounds / cost, 100 * steps * steps)
 }
 
@@ -106,7 +107,7 @@ fn anneal(take first: Plan, tries: Int, edit rng: Rng) -> Plan {
   claim is_whole_plan(result, old first.job, old first.shifts)
   claim result.end <= old first.end
 
-  labor = first.job.labor()
+  labor = first.job.labor_left()
   first_heat = heat_per_step * F64(labor) / F64(first.tasks.size)
   var order = order_of(first), length = shift_minutes_used(first), best = first
   for left in reverse 0..tries {

@@ -1,12 +1,18 @@
-import ./helpers { coat, job_of, sand, short_days }
+import arrays
+import ./job { Step }
+import ./helpers { coat, done_coat, job_of, sand, short_days }
 
 type SmallLabor = Int where 1 <= it <= 10
 type SmallDrying = Int where 0 <= it <= 40
 type SmallStep = coat(SmallLabor, SmallDrying) | sand(SmallLabor)
 type SmallRoom = List<SmallStep> where 1 <= it.size <= 3
 
+// When each coat that was done before a room's other steps is dry.
+type SmallTime = Int where -10 <= it <= 40
+type DoneCoats = List<SmallTime> where it.size <= 2
+
 // Three rooms in a ring, with or without each door.
-data SmallJob { rooms: [SmallRoom; 3], doors: [Bool; 3] }
+data SmallJob { rooms: [SmallRoom; 3], doors: [Bool; 3], done: [DoneCoats; 3] = [[], [], []] }
 
 fn SmallJob.job(self) -> Job {
   var doors = List<(Size, Size)>()
@@ -14,13 +20,17 @@ fn SmallJob.job(self) -> Job {
     if has_door { doors.push((room, (room + 1) % 3)) }
   }
 
-  rooms = @rooms.map(steps => steps.map(step => match step {
+  job_of(List.filled_by(3, room => @steps(room)), doors)
+}
+
+fn SmallJob.steps(self, room: Int) -> List<Step> {
+  @done[room].map(dry_at => done_coat(dry_at)) + @rooms[room].map(step => match step {
     :coat(labor, drying) => coat(labor, drying)
     :sand(labor) => sand(labor)
-  }))
-
-  job_of(rooms, doors)
+  })
 }
+
+fn SmallJob.wet_until(self) -> [Int; 3] { arrays.map(@done, coats => Int(coats.max() else 0)) }
 
 fn SmallJob.adjoins(self, a: Int, b: Int) -> Bool {
   (b == (a + 1) % 3 and @doors[a]) or (a == (b + 1) % 3 and @doors[b])
@@ -28,14 +38,14 @@ fn SmallJob.adjoins(self, a: Int, b: Int) -> Bool {
 
 // Walks the site each minute as an inspector would, with none of the planner's code or rules.
 fn inspect(small: SmallJob, plan: Plan) {
-  var next = [0; 3], worked = [0; 3], wet_until = [0; 3]
+  var next = [0; 3], worked = [0; 3], wet_until = small.wet_until()
   for minute in 0..plan.end {
     busy = plan.tasks.filter(task => task.time.stints.any(it => it.start <= minute < it.end))
     if busy.is_empty() { continue }
     expect busy.size == 1 and minute % 24 < 8
 
     room = busy[0].room
-    expect busy[0].step == next[room]
+    expect busy[0].step == small.done[room].size + next[room]
     if worked[room] == 0 { expect wet_until[room] <= minute }
     worked[room] += 1
     needed = match small.rooms[room][next[room]] {
@@ -152,4 +162,10 @@ test "a wait stays if filling it would make the job end later" {
 
 test "there's no plan if the shifts run out" {
   expect short_plan(job_of([[coat(1, 24), sand(1)]]), short_days(each(0, 1))) is none
+}
+
+test "work that's done doesn't count as ahead of a room" {
+  job = job_of([[Step { ..coat(9, 99), state: :done(0) }, sand(1)], [sand(2)]])
+  shifts = short_days(1)
+  expect order_of(try first_plan(job, shifts)) == [1, 0]
 }
