@@ -4,11 +4,11 @@ part job_file_rules
 import time { Date }
 import unicode
 import zone { Zone }
-import ./calendar { Calendar, Hours, MinuteOfDay, Weekday }
+import ./calendar { Calendar, Hours, MinuteOfDay, WallTime }
 import ./drying { Entry, Humidity }
 import ./job { Job, Room, Step }
 import ./units { Labor, Time }
-import ./values { Mistake }
+import ./values { Mistake, wall_time_text }
 
 pub data JobFile { job: Job, calendar: Calendar, start: Time }
 
@@ -18,11 +18,14 @@ pub data BadFile { line: Int?, message: Text }
 // A line may name a room or a coat that comes later, so names are looked up once all are read.
 data StepDraft { line: Int, coat: Text?, labor: Labor }
 
+data DoneLine { line: Int, at: WallTime }
+
 data RoomDraft {
   line: Int,
   name: Text,
   humidity: Humidity? = none,
   steps: List<StepDraft> = [],
+  done: List<DoneLine> = [],        // one for each of its first steps
   adjoins: List<(Int, Text)> = [],  // each name with its line
 }
 
@@ -43,11 +46,8 @@ pub fn parse(bytes: [u8], local: Zone) -> JobFile {
       and any draft: Draft { draft.is_record_of(lines) and draft.gives(result, local) }
   }
 
-  draft = read_lines(words_by_line(bytes))
-  crew = draft.calendar()
-  job = draft.job()
-  start = calendar.start_minute(crew.first_day, draft.start_time, local)
-  JobFile { job, calendar: crew, start: Time.of(start) else fail too_late() }
+  draft = read_lines(words_by_line(bytes), local)
+  JobFile { calendar: draft.calendar(), job: draft.job(local), start: draft.start(local) }
 }
 
 fn words_by_line(bytes: [u8]) -> List<List<Str>> {
@@ -62,7 +62,7 @@ fn is_other_line_break(char: Char) -> Bool {
   char is '\r' | '\u{b}' | '\u{c}' | '\u{85}' | '\u{2028}' | '\u{2029}'
 }
 
-fn read_lines(lines: [List<Str>]) -> Draft {
+fn read_lines(lines: [List<Str>], local: Zone) -> Draft {
   claim if succeeds { result.is_record_of(lines) and result.knows_positions() }
 
   var draft = Draft {}
@@ -73,7 +73,7 @@ fn read_lines(lines: [List<Str>]) -> Draft {
     invariant draft.has_only_hours_of(lines[..index])
     invariant draft.has_only_entries_of(lines[..index])
 
-    draft.read_line(index + 1, words) catch mistake {
+    draft.read_line(index + 1, words, local) catch mistake {
       fail BadFile { line: index + 1, message: mistake.message }
     }
   }
@@ -83,7 +83,7 @@ fn read_lines(lines: [List<Str>]) -> Draft {
 
 fn mistake(message: Str) -> Mistake { Mistake { message } }
 
-fn Draft.read_line(edit self, line: Int, words: [Str]) {
+fn Draft.read_line(edit self, line: Int, words: [Str], local: Zone) {
   claim if succeeds { @keeps(old self) and @has_line(line, words, @rooms.size - 1) }
   claim if succeeds { @adds_only_step_of(old self, line, words) }
   claim if succeeds { @adds_only_humidity_of(old self, words) }
@@ -108,8 +108,10 @@ fn Draft.read_line(edit self, line: Int, words: [Str]) {
     "adjoins" => @room().read_adjoins(line, rest.join(" "))
     "coat" => @room().read_coat(line, rest)
     "sand" => @room().read_sand(line, rest)
+    "done" => @read_done(line, rest, local)
     else => fail mistake(
-      "\"{keyword}\" isn't one of start, hours, off, dry, room, humidity, adjoins, coat or sand"
+      "\"{keyword}\" isn't one of start, hours, off, dry, room, humidity, adjoins, coat, sand "
+        + "or done"
     )
   }
 }
@@ -249,6 +251,44 @@ fn RoomDraft.read_sand(edit self, line: Int, words: [Str]) {
   @steps.push(StepDraft { line, coat: none, labor: values.labor(length) })
 }
 
+fn Draft.read_done(edit self, line: Int, words: [Str], local: Zone) {
+  [date, clock] = words else fail mistake("write this as: done 2027-01-11 15:30")
+  at = WallTime { date: values.date(date), minute: values.time_of_day(clock) }
+  @room().check_latest_step()
+  @check_not_after_start(at, local)
+
+  edit room = @room()
+  if room.done.last()?.at is some(previous)
+      and at.real_minute(local) < previous.real_minute(local) {
+    fail mistake(
+      "{wall_time_text(at)} is before the previous step was done, at {wall_time_text(previous)}"
+    )
+  }
+
+  room.done.push(DoneLine { line, at })
+}
+
+// Fails unless the latest step is the first that isn't done.
+fn RoomDraft.check_latest_step(self) {
+  if @steps.is_empty() {
+    fail mistake("\"{@name}\" has no coat or sanding above this line")
+  }
+
+  if @done.size == @steps.size { fail mistake("the step above already has a done line") }
+  if @done.size < @steps.size - 1 {
+    fail mistake("an earlier step of \"{@name}\", on line {@steps[@done.size].line}, isn't done")
+  }
+}
+
+// The start may be further down the file, so this is asked again once all of it is read.
+fn Draft.check_not_after_start(self, at: WallTime, local: Zone) {
+  date = @first_day else return
+  if at.real_minute(local) > calendar.start_minute(date, @start_time, local) {
+    start = WallTime { date, minute: @start_time else 0 }
+    fail mistake("{wall_time_text(at)} is after the start, which is {wall_time_text(start)}")
+  }
+}
+
 fn missing(keyword: Str) -> BadFile {
   BadFile { line: none, message: "the job file has no \"{keyword}\" line" }
 }
@@ -261,13 +301,18 @@ fn Draft.calendar(self) -> Calendar {
   Calendar { first_day, hours: @hours, days_off: @days_off }
 }
 
-fn Draft.job(self) -> Job {
+fn Draft.start(self, local: Zone) -> Time {
+  first_day = @first_day else fail missing("start")
+  Time.of(calendar.start_minute(first_day, @start_time, local)) else fail too_late()
+}
+
+fn Draft.job(self, local: Zone) -> Job {
   proved require @knows_positions()
-  claim if succeeds { @gives_rooms(result) }
+  claim if succeeds { @gives_rooms(result, local) }
   claim if succeeds { @gives_doors(result) }
 
   if @rooms.is_empty() { fail missing("room") }
-  var job = Job.new(@rooms.map(room => @finished_room(room)))
+  var job = Job.new(@rooms.map(room => @finished_room(room, local)))
   for position, room in @rooms {
     for (line, name) in room.adjoins {
       other = @room_positions.get(unicode.name_key(name))
@@ -284,8 +329,8 @@ fn Draft.job(self) -> Job {
   job
 }
 
-fn Draft.finished_room(self, room: RoomDraft) -> Room {
-  claim if succeeds { @gives_room(room, result) }
+fn Draft.finished_room(self, room: RoomDraft, local: Zone) -> Room {
+  claim if succeeds { @gives_room(room, result, local) }
 
   humidity = room.humidity
     else fail BadFile { line: room.line, message: "\"{room.name}\" has no humidity" }
@@ -294,7 +339,22 @@ fn Draft.finished_room(self, room: RoomDraft) -> Room {
     fail BadFile { line: room.line, message: "\"{room.name}\" has no coats or sanding" }
   }
 
-  Room { name: room.name, steps: room.steps.map(step => @finished_step(step, humidity)) }
+  steps = List.filled_by(room.steps.size, at => {
+    @step_at_start(room, at, @finished_step(room.steps[at], humidity), local)
+  })
+
+  Room { name: room.name, steps }
+}
+
+// Adds how far the step at this position of the room has got.
+fn Draft.step_at_start(self, room: RoomDraft, at: Int, take step: Step, local: Zone) -> Step {
+  done = room.done.get(at) else return step
+  @check_not_after_start(done.at, local) catch mistake {
+    fail BadFile { line: done.line, message: mistake.message }
+  }
+
+  finished = Time.of(done.at.real_minute(local)) else fail too_late()
+  Step { ..step, state: :done(Time.of(finished + step.drying()) else fail too_late()) }
 }
 
 fn Draft.finished_step(self, step: StepDraft, humidity: Humidity) -> Step {

@@ -240,6 +240,61 @@ test "a mistake in a room is reported with its line" {
     == `6: the table for "tape" doesn't reach 61%. Add a time for that or above`
 }
 
+const taped = "room A\nhumidity 60%\ncoat tape 1h\n"
+
+test "a done coat dries from its time, even if other lines come between or it came too soon" {
+  lines = "adjoins B\nDONE 2027-01-10 6:00\nsand 1h\ndone 2027-01-10 06:00\nsand 2h\n"
+  file = parse_in_utc(header + taped + lines + "room B\nhumidity 40%\nsand 1h")
+  expect file.job.rooms.map(room => room.steps.map(step => step.state))
+    == [[:done(file.start), :done(file.start - 18 * 60), :to_do], [:to_do]]
+}
+
+fn parse_in_new_york(start: Str, lines: Str) -> JobFile {
+  local = zone.parse_posix("EST5EDT,M3.2.0,M11.1.0") else panic("not a zone")
+  parse(header.replace("2027-01-11", start) + taped + lines, local)
+}
+
+test "a done time that the clocks show twice is the later moment" {
+  file = parse_in_new_york("2027-11-07 02:00", "done 2027-11-07 01:30")
+  expect file.job.rooms[0].steps[0].state == :done(file.start - 30 + 18 * 60)
+}
+
+test "a done time of 02:30 that the clocks skip is 03:30, and so comes after 03:29" {
+  done = "done 2027-03-14 02:30"
+  file = parse_in_new_york("2027-03-14 03:30", done)
+  expect file.job.rooms[0].steps[0].state == :done(file.start + 18 * 60)
+  expect parse_in_new_york("2027-03-14 03:29", done) fails BadFile { line: 7, .. }
+  expect parse_in_new_york("2027-03-15", "{done}\nsand 1h\ndone 2027-03-14 03:29") fails BadFile {
+    line: 9,
+    ..,
+  }
+}
+
+test "a mistake in a done line is reported with its line" {
+  done = "done 2027-01-10 09:00\n"
+  expect problem(taped + each(done, "done 2027-01-10 24:00", "done 2027-01-11 0:00")) == "none"
+  expect problem(taped + each("done", "done 2027-01-10", "done 2027-01-10 9:00 am"))
+    == "7: write this as: done 2027-01-11 15:30"
+  expect problem(taped + each("done monday 09:00", "done 2027-01-10 9")).starts_with("7: expected")
+  expect problem(done) == "4: this line has to come after a room line"
+  expect problem(taped + "room B\n" + done) == `8: "B" has no coat or sanding above this line`
+  expect problem(taped + done + done) == "8: the step above already has a done line"
+  expect problem(taped + "sand 1h\n" + done) == `8: an earlier step of "A", on line 6, isn't done`
+  expect problem(taped + done + "sand 1h\ndone 2027-01-10 08:59")
+    == "9: 2027-01-10 08:59 is before the previous step was done, at 2027-01-10 09:00"
+  expect problem("room A\nhumidity 60%\ncoat fill 1h\n" + done)
+    == `6: there's no dry line for "fill"`
+}
+
+test "a done time after the start is reported, wherever the start line is" {
+  late = each("2027-01-11 00:01", "9999-12-31 24:00")
+  message = "{late} is after the start, which is 2027-01-11 00:00"
+  expect problem(taped + "done {late}\nsand 1h\ndone 2027-01-10 09:00") == "7: {message}"
+  expect parse_in_utc(
+    header.replace("start", "#") + taped + "done {late}\nstart 2027-01-11"
+  ) fails BadFile { line: 7, message }
+}
+
 test "each kind of line break counts as one line in a mistake's place" {
   expect problem("# A note{each(line_breaks)}off") == "5: write this as: off 2027-01-18"
 }

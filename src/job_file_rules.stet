@@ -229,16 +229,28 @@ spec fn Draft.gives_step(self, written: StepDraft, humidity: Humidity, step: Ste
   }
 }
 
-spec fn Draft.gives_room(self, written: RoomDraft, room: Room) -> Bool {
+// A done coat dries from the time that was written.
+spec fn RoomDraft.gives_state(self, at: Int, step: Step, local: Zone) -> Bool {
+  if @done.get(at) is some(done) {
+    step.state is :done(dry_at) and dry_at == done.at.real_minute(local) + step.drying()
+  } else {
+    step.state is :to_do
+  }
+}
+
+spec fn Draft.gives_room(self, written: RoomDraft, room: Room, local: Zone) -> Bool {
   room.name == written.name
     and room.steps.size == written.steps.size
     and written.humidity is some(humidity)
-    and every at in 0..room.steps.size { @gives_step(written.steps[at], humidity, room.steps[at]) }
+    and every at in 0..room.steps.size {
+      @gives_step(written.steps[at], humidity, room.steps[at])
+        and written.gives_state(at, room.steps[at], local)
+    }
 }
 
-spec fn Draft.gives_rooms(self, job: Job) -> Bool {
+spec fn Draft.gives_rooms(self, job: Job, local: Zone) -> Bool {
   job.rooms.size == @rooms.size
-    and every at in 0..@rooms.size { @gives_room(@rooms[at], job.rooms[at]) }
+    and every at in 0..@rooms.size { @gives_room(@rooms[at], job.rooms[at], local) }
 }
 
 // Whether the room at `position` has a neighbor of this name.
@@ -261,7 +273,7 @@ spec fn Draft.knows_positions(self) -> Bool {
 }
 
 spec fn Draft.gives(self, file: JobFile, local: Zone) -> Bool {
-  @gives_rooms(file.job)
+  @gives_rooms(file.job, local)
     and @gives_doors(file.job)
     and @first_day == file.calendar.first_day
     and file.start == calendar.start_minute(file.calendar.first_day, @start_time, local)

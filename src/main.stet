@@ -49,13 +49,22 @@ fn daily_plan(file: JobFile, local: Zone) -> Text? {
   }
 
   claim if result is some(text) {
-    any report.text(_, _) returned written { written == text }
+    any report.still_wet(_, _, _) returned wet {
+      (file.job.is_done() and text.bytes == wet.bytes + report.no_work.bytes)
+        or any report.text(_, _) returned written { text.bytes == wet.bytes + written.bytes }
+    }
   }
+
+  still_wet = report.still_wet(file.job, file.start, local)
+  if file.job.is_done() { return still_wet + report.no_work }
 
   var days: Size = 32
   loop {
     shifts = booking.working_time(file.calendar.shifts(local, days), file.start, units.last_minute)
-    if search.short_plan(file.job, shifts) is some(plan) { return report.text(plan, local) }
+    if search.short_plan(file.job, shifts) is some(plan) {
+      return still_wet + report.text(plan, local)
+    }
+
     if file.calendar.first_day.plus_days(days) is none { return none }
     days *= 2
   }

@@ -252,3 +252,122 @@ test "a start with no time has the whole day, even if the clocks skip midnight" 
     expect first_row(rule, "2027-04-11 00:00", "00:30-08:00") == "01:00-01:10"
   })
 }
+
+// The rooms begin on line 5.
+fn run_from(start: Str, rooms: Str) -> CommandResult {
+  rest = """
+    hours mon-fri 07:00-12:00 12:30-15:30
+    dry tape 40% 12h, 60% 18h, 80% 36h
+    dry finish 40% 4h, 60% 6h, 80% 20h
+    """
+
+  run_command("-", input: "start {start}\n{rest}\n{rooms}\n")
+}
+
+test "a done coat holds up sanding next door, and the days may begin with waits" with scenarios {
+  rooms = """
+    room Bedroom
+      humidity 40%
+      adjoins Bath
+      coat tape 3h
+        done 2027-01-11 10:00
+      sand 1h30m
+    room Bath
+      humidity 70%
+      coat tape 1h
+        done 2027-01-11 11:00
+    """
+
+  expected = """
+    Still wet: Bath tape, until Tue 2027-01-12 23:00
+
+    Tue 2027-01-12
+      10:00-12:00     2h  (wait)
+      12:30-15:30     3h  (wait)
+
+    Wed 2027-01-13
+      07:00-08:30  1h30m  Bedroom  sand
+
+    Work ends Wed 2027-01-13 08:30, after 1h30m of labor and 5h of waiting.
+
+    """
+  with_tool(() => {
+    expect run_from("2027-01-12 10:00", rooms) == CommandResult { stdout: expected }
+  })
+}
+
+test "a done coat holds up its room, though the coat on top of it is dry" with scenarios {
+  rooms = """
+    room Cellar
+      humidity 80%
+      coat tape 2h
+        done 2027-01-11 09:00
+      coat finish 1h
+        done 2027-01-11 15:00
+      sand 1h
+    """
+
+  expected = """
+    Still wet: Cellar tape, until Tue 2027-01-12 21:00
+
+    Tue 2027-01-12
+      12:30-15:30  3h  (wait)
+
+    Wed 2027-01-13
+      07:00-08:00  1h  Cellar  sand
+
+    Work ends Wed 2027-01-13 08:00, after 1h of labor and 3h of waiting.
+
+    """
+  with_tool(() => {
+    expect run_from("2027-01-12 12:15", rooms) == CommandResult { stdout: expected }
+  })
+}
+
+test "a job that's all done lists what's still wet, and no days" with scenarios {
+  rooms = """
+    room Den
+      humidity 40%
+      coat tape 2h
+        done 2027-01-11 24:00
+    room Cellar
+      humidity 80%
+      coat tape 2h
+        done 2027-01-11 10:00
+      coat finish 1h
+        done 2027-01-12 08:00
+      sand 30m
+        done 2027-01-12 12:00
+    """
+
+  expected = """
+    Still wet: Cellar tape, until Tue 2027-01-12 22:00
+    Still wet: Cellar finish, until Wed 2027-01-13 04:00
+
+    No work is left.
+
+    """
+  with_tool(() => {
+    expect run_from("2027-01-12 12:00", rooms) == CommandResult { stdout: expected }
+  })
+}
+
+const den = "room Den\nhumidity 60%\ncoat tape 2h"
+
+test "with nothing wet and no work left, that's all that's printed" with scenarios {
+  with_tool(() => {
+    expect run_from("2027-01-12 06:00", "{den}\ndone 2027-01-11 12:00")
+      == CommandResult { stdout: "No work is left.\n" }
+  })
+}
+
+test "a mistake in a done line gets no plan" with scenarios {
+  with_tool(() => {
+    expect run_from("2027-01-11", "{den}\ndone 2027-01-11 09:00\nsand 1h")
+      == refusal(1, "line 8: 2027-01-11 09:00 is after the start, which is 2027-01-11 00:00")
+    expect run_from("2027-01-12", "{den}\ndone 2027-01-11 2:30\nsand 1h")
+      == refusal(1, "line 8: 2:30 could be morning or afternoon. Write 02:30 or 14:30")
+    expect run_from("9999-12-24 12:00", "{den}\ndone 9999-12-24 12:00")
+      == refusal(1, "the job runs to the end of the year 9999")
+  })
+}

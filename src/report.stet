@@ -3,6 +3,7 @@ import time { Date }
 import unicode
 import zone { Zone }
 import ./calendar { MinuteOfDay, wall_time }
+import ./job { Job }
 import ./plan { Plan }
 import ./rules { Task }
 import ./timetable { Row }
@@ -14,6 +15,22 @@ spec fn listing(headings: [Text], lines: [Str], count: Int) -> [u8] {
   if not (0 < count <= min(headings.size, lines.size)) { return [] }
   listing(headings, lines, count - 1) + "{headings[count - 1]}  {lines[count - 1]}\n".bytes
 }
+
+// Lists the done coats that dry after the start, and then a blank line if there are any.
+pub fn still_wet(job: Job, start: Time, local: Zone) -> Text {
+  var out = ""
+  for room in job.rooms {
+    for step in room.steps {
+      if step.work is :coat(name, _) and step.state is :done(dry_at) and dry_at > start {
+        out.add("Still wet: {room.name} {name}, until {time_text(dry_at, local)}\n")
+      }
+    }
+  }
+
+  if out.is_empty() { out } else { out + "\n" }
+}
+
+pub const no_work = "No work is left.\n"
 
 pub fn text(plan: Plan, local: Zone) -> Text {
   // A Plan keeps the other rules by itself.

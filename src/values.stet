@@ -1,6 +1,6 @@
 // Reads and writes the single values of a job file, such as 1h30m, 55% and mon-fri.
 import time { Date }
-import ./calendar { MinuteOfDay, Weekday }
+import ./calendar { MinuteOfDay, WallTime, Weekday }
 import ./drying { Humidity }
 import ./units { Labor, Minutes }
 
@@ -119,3 +119,5 @@ fn clock(text: Str) -> MinuteOfDay? {
 pub fn clock_text(minute: MinuteOfDay) -> Text {
   "{(minute / 60).zero_pad(2)}:{(minute % 60).zero_pad(2)}"
 }
+
+pub fn wall_time_text(at: WallTime) -> Text { "{at.date} {clock_text(at.minute)}" }
