@@ -5,8 +5,9 @@ import ./units { Labor, Minutes, Time }
 pub type Work = coat(name: Text, drying: Minutes) | sand
 
 // How far a step had got at the start. Sanding is dry as soon as it's done.
-pub type State = to_do | done(dry_at: Time)
+pub type State = to_do | begun | done(dry_at: Time)
 
+// A begun step's labor is what it has left.
 pub data Step { work: Work, labor: Labor, state: State = :to_do }
 
 pub fn Step.drying(self) -> Minutes {
@@ -16,7 +17,9 @@ pub fn Step.drying(self) -> Minutes {
   }
 }
 
-// The steps that are done come first.
+pub fn Step.is_begun_coat(self) -> Bool { @state is :begun and @work is :coat(_, _) }
+
+// The steps that are done come first, and only the one after them can be begun.
 pub data Room { name: Text, steps: List<Step> }
   where every at in 1..steps.size { steps[at].state is :to_do or steps[at - 1].state is :done(_) }
 

@@ -12,8 +12,9 @@ pub type Plan {
   pub readonly job: read Job,
   pub readonly shifts: [Span],
   pub readonly tasks: List<Task>,
-  pub readonly end: Time,    // when the crew is next free
-  progress: List<Progress>,  // for each room
+  pub readonly end: Time,          // when the crew is next free
+  pub readonly begun: List<Size>,  // the rooms with a begun coat to finish, in the file's order
+  progress: List<Progress>,        // for each room
 }
   claim rules.no_dust_on_wet_compound(@job, @tasks)
   claim rules.coats_dry_before_later_steps(@job, @tasks)
@@ -47,7 +48,16 @@ pub fn Plan.new(job: Job, shifts: [Span], start: Time) -> Plan {
     Progress { steps_done: room.done_count(), dry_at: room.dry_at(start) }
   })
 
-  Plan { job, shifts, tasks: [], end: start, progress }
+  var begun = List<Size>()
+  for room in 0..progress.size {
+    if is_begun_coat(job, room, progress[room].steps_done) { begun.push(room) }
+  }
+
+  Plan { job, shifts, tasks: [], end: start, begun, progress }
+}
+
+fn is_begun_coat(job: Job, room: Size, step: Size) -> Bool {
+  job.rooms[room].steps.get(step) is some(found) and found.is_begun_coat()
 }
 
 pub fn Plan.steps_done(self, room: Size) -> Size { @progress[room].steps_done }
@@ -66,32 +76,54 @@ pub fn Plan.is_complete(self) -> Bool {
   true
 }
 
-// Returns when the room's next step could start, if the crew worked at all hours.
-pub fn Plan.ready_at(self, room: Size) -> Time {
+// Returns when the room's next step could start, if the crew worked at all hours. There's no such
+// time yet for sanding next to a begun coat.
+pub fn Plan.ready_at(self, room: Size) -> Time? {
   require @has_work_in(room)
-  claim result >= @end and result >= @progress[room].dry_at
-  claim if @job.rooms[room].steps[@steps_done(room)].work is :sand {
-    every neighbor in @job.neighbors[room] { result >= @progress[neighbor].dry_at }
+  claim if result is some(ready) { ready >= @end and ready >= @progress[room].dry_at }
+  claim if result is some(ready) and @job.rooms[room].steps[@steps_done(room)].work is :sand {
+    every neighbor in @job.neighbors[room] {
+      ready >= @progress[neighbor].dry_at
+        and not is_begun_coat(@job, neighbor, @steps_done(neighbor))
+    }
   }
 
   var ready = max(@end, @progress[room].dry_at)
   if @job.rooms[room].steps[@steps_done(room)].work is :sand {
-    for neighbor in @job.neighbors[room] { ready = max(ready, @progress[neighbor].dry_at) }
+    for neighbor in @job.neighbors[room] {
+      if not @begun.is_empty() and is_begun_coat(@job, neighbor, @steps_done(neighbor)) {
+        return none
+      }
+
+      ready = max(ready, @progress[neighbor].dry_at)
+    }
   }
 
   ready
 }
 
+// Returns the position in `begun` of the coat that the crew has to go back to, if it starts a step
+// at this time. That's the first whose room's earlier coats are dry.
+pub fn Plan.due_at(self, start: Time) -> Size? {
+  @begun.find_where(room => @progress[room].dry_at <= start)
+}
+
 // Adds the room's next step after all the others, as early as the rules allow. Returns false, and
-// adds nothing, if the shifts or the calendar run out first.
+// adds nothing, if a begun coat has to come first, or if the shifts or the calendar run out.
 pub fn Plan.add(edit self, room: Size) -> Bool {
   require @has_work_in(room)
   claim identical(@job, old @job) and @shifts == old @shifts
 
   index = @steps_done(room)
   step = @job.rooms[room].steps[index]
-  time = booking.book(@shifts, @ready_at(room), step.labor) else return false
+  ready = @ready_at(room) else return false
+  time = booking.book(@shifts, ready, step.labor) else return false
   dry_at = Time.of(time.end + step.drying()) else return false
+  if @due_at(time.start) is some(due) {
+    if @begun[due] != room { return false }
+    _ = @begun.remove(due)
+  }
+
   @end = time.end
   @progress[room] = Progress { steps_done: index + 1, dry_at }
   @tasks.push(Task { room, step: index, time })

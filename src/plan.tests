@@ -1,4 +1,5 @@
-import ./helpers { coat, done_coat, job_of, sand, short_days }
+import ./job { Step }
+import ./helpers { begun, coat, done_coat, job_of, sand, short_days }
 
 // Returns when each task starts, if the rooms are taken in this order.
 fn starts(job: Job, order: [Size]) -> List<Int> {
@@ -46,4 +47,23 @@ test "a done coat isn't planned, and holds up its room even under one that's dry
 test "a done coat holds up sanding next door, though its room has no work left" {
   job = job_of([[done_coat(5)], [coat(1, 0), sand(1)], [sand(1)]], [(0, 1), (1, 2)])
   expect starts(job, [2, 1, 1]) == [0, 1, 5]
+}
+
+fn can_begin_in(job: Job, room: Size) -> Bool {
+  shifts = short_days(9)
+  var plan = Plan.new(job, shifts, 0)
+  plan.add(room)
+}
+
+test "nobody sands next to a begun coat until it's finished and dry" {
+  job = job_of([[done_coat(3), begun(coat(1, 2))], [sand(1)]], [(0, 1)])
+  expect not can_begin_in(job, 1)
+  expect starts(job, [0, 1]) == [3, 6]
+}
+
+test "the first begun coat that's ready comes before any other step" {
+  coats: List<Step> = [begun(coat(1, 1))]
+  job = job_of([[begun(sand(1))], [done_coat(1)] + coats, coats, coats])
+  expect [0, 1, 2, 3].map(room => can_begin_in(job, room)) == [false, true, true, false]
+  expect starts(job, [2, 1, 3, 0]) == [0, 1, 2, 3]
 }

@@ -40,7 +40,8 @@ fn first_plan(job: Job, shifts: [Span]) -> Plan? {
   var plan = Plan.new(job, shifts, (try shifts.first()).start)
   var ahead = job.rooms.map(room => room.steps_left().sum(step => step.labor + step.drying()))
   while not plan.is_complete() {
-    room = (try openings(plan).min_by(opening => (opening.start, -ahead[opening.room]))).room
+    wanted = try openings(plan).min_by(opening => (opening.start, -ahead[opening.room]))
+    room = next_room(plan, wanted.room)
     step = job.rooms[room].steps[plan.steps_done(room)]
     ahead[room] -= step.labor + step.drying()
     if not plan.add(room) { return none }
@@ -56,22 +57,47 @@ fn openings(plan: Plan) -> List<Opening> {
   var found = List<Opening>()
   for room in 0..plan.job.rooms.size {
     if not plan.has_work_in(room) { continue }
-    if booking.earliest_start(plan.shifts, plan.ready_at(room)) is some(start) {
-      found.push(Opening { room, start })
-    }
+    if start_in(plan, room) is some(start) { found.push(Opening { room, start }) }
   }
 
   found
 }
 
-// Lays out a step for each time that a room is in `order`. Returns none if the shifts run out.
+fn start_in(plan: Plan, room: Size) -> Time? {
+  booking.earliest_start(plan.shifts, try plan.ready_at(room))
+}
+
+// Returns `wanted`, unless the crew can get back to a begun coat by the time that it could start
+// there.
+fn next_room(plan: Plan, wanted: Size) -> Size {
+  begun = next_begun_coat(plan) else return wanted
+  if start_in(plan, wanted) is some(start) and start < begun.start { wanted } else { begun.room }
+}
+
+fn next_begun_coat(plan: Plan) -> Opening? {
+  if plan.begun.is_empty() { return none }
+  var start = try booking.earliest_start(plan.shifts, plan.end)
+  if plan.due_at(start) is none {
+    soonest = try plan.begun.filter_map(room => plan.ready_at(room)).min()
+    start = try booking.earliest_start(plan.shifts, soonest)
+  }
+
+  Opening { room: plan.begun[try plan.due_at(start)], start }
+}
+
+// Lays out a step for each time that a room is in `order`. A begun coat may have to come before its
+// turn, and that turn is then skipped. Returns none if the shifts run out.
 fn lay_out(job: Job, shifts: [Span], order: [Size]) -> Plan? {
   proved require are_in_order(shifts)
   claim if result is some(plan) { is_whole_plan(plan, job, shifts) }
 
   var plan = Plan.new(job, shifts, (try shifts.first()).start)
+  var turns = List.filled_by(job.rooms.size, room => plan.steps_done(room))
   for room in order {
-    if not plan.add(room) { return none }
+    turns[room] += 1
+    while plan.steps_done(room) < turns[room] {
+      if not plan.add(next_room(plan, room)) { return none }
+    }
   }
 
   if not plan.is_complete() { panic("an order has a place for every step") }
@@ -96,8 +122,19 @@ fn shift_minutes_used(plan: Plan) -> Int {
 fn try_count(plan: Plan) -> Int {
   steps = plan.tasks.size
   done = plan.job.step_count() - steps
-  cost = 1 + steps + (done + plan.shifts.size + plan.job.neighbors.sum(list => list.size)) / 8
+  doors = plan.job.neighbors.sum(list => list.size)
+  cost = 1 + steps + (done + plan.shifts.size + doors + looks_at_begun_coats(plan)) / 8
   min(effort / rounds / cost, 100 * steps * steps)
+}
+
+// A begun coat may be looked at for each step that comes before it.
+fn looks_at_begun_coats(plan: Plan) -> Int {
+  var looks = 0
+  for position, task in plan.tasks {
+    if plan.job.rooms[task.room].steps[task.step].is_begun_coat() { looks += position }
+  }
+
+  looks
 }
 
 // Simulated annealing: it makes small changes to the order, and at first keeps some that make the

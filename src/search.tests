@@ -1,6 +1,6 @@
 import arrays
 import ./job { Step }
-import ./helpers { coat, done_coat, job_of, sand, short_days }
+import ./helpers { begun, coat, done_coat, job_of, sand, short_days }
 
 type SmallLabor = Int where 1 <= it <= 10
 type SmallDrying = Int where 0 <= it <= 40
@@ -12,7 +12,12 @@ type SmallTime = Int where -10 <= it <= 40
 type DoneCoats = List<SmallTime> where it.size <= 2
 
 // Three rooms in a ring, with or without each door.
-data SmallJob { rooms: [SmallRoom; 3], doors: [Bool; 3], done: [DoneCoats; 3] = [[], [], []] }
+data SmallJob {
+  rooms: [SmallRoom; 3],
+  doors: [Bool; 3],
+  done: [DoneCoats; 3] = [[], [], []],
+  is_begun: [Bool; 3] = [false; 3],  // for the first step that isn't done
+}
 
 fn SmallJob.job(self) -> Job {
   var doors = List<(Size, Size)>()
@@ -24,10 +29,22 @@ fn SmallJob.job(self) -> Job {
 }
 
 fn SmallJob.steps(self, room: Int) -> List<Step> {
-  @done[room].map(dry_at => done_coat(dry_at)) + @rooms[room].map(step => match step {
+  var left = @rooms[room].map(step => match step {
     :coat(labor, drying) => coat(labor, drying)
     :sand(labor) => sand(labor)
   })
+
+  if @is_begun[room] { left[0] = begun(left[0]) }
+  @done[room].map(dry_at => done_coat(dry_at)) + left
+}
+
+// `next` counts each room's steps from the start on.
+fn SmallJob.has_begun_coat(self, room: Int, next: [Int; 3]) -> Bool {
+  @is_begun[room] and next[room] == 0 and @rooms[room][0] is :coat(_, _)
+}
+
+fn SmallJob.due_room(self, next: [Int; 3], wet_until: [Int; 3], minute: Int) -> Int? {
+  [0, 1, 2].find_where(room => @has_begun_coat(room, next) and wet_until[room] <= minute)
 }
 
 fn SmallJob.wet_until(self) -> [Int; 3] { arrays.map(@done, coats => Int(coats.max() else 0)) }
@@ -41,12 +58,17 @@ fn inspect(small: SmallJob, plan: Plan) {
   var next = [0; 3], worked = [0; 3], wet_until = small.wet_until()
   for minute in 0..plan.end {
     busy = plan.tasks.filter(task => task.time.stints.any(it => it.start <= minute < it.end))
-    if busy.is_empty() { continue }
+    due = small.due_room(next, wet_until, minute)
+    if busy.is_empty() {
+      expect due is none or minute % 24 >= 8
+      continue
+    }
+
     expect busy.size == 1 and minute % 24 < 8
 
     room = busy[0].room
     expect busy[0].step == small.done[room].size + next[room]
-    if worked[room] == 0 { expect wet_until[room] <= minute }
+    if worked[room] == 0 { expect wet_until[room] <= minute and (due else room) == room }
     worked[room] += 1
     needed = match small.rooms[room][next[room]] {
       :coat(labor, drying) => {
@@ -55,7 +77,9 @@ fn inspect(small: SmallJob, plan: Plan) {
       }
       :sand(labor) => {
         for other in 0..3 {
-          if other == room or small.adjoins(room, other) { expect wet_until[other] <= minute }
+          if other == room or small.adjoins(room, other) {
+            expect wet_until[other] <= minute and not small.has_begun_coat(other, next)
+          }
         }
 
         labor
@@ -95,17 +119,29 @@ fn earliest_end(small: SmallJob, next: [Int; 3], wet_until: [Int; 3], now: Int) 
       :sand(labor) => (labor, 0)
     }
 
-    var minute = now, worked = 0
+    if step is :sand(_)
+        and [0, 1, 2].any(
+          other => small.adjoins(room, other) and small.has_begun_coat(other, next)
+        ) {
+      continue
+    }
+
+    var minute = now, worked = 0, is_allowed = true
     while worked < labor {
       is_blocked = [0, 1, 2].any(other => {
         minute < wet_until[other]
           and (other == room or (step is :sand(_) and small.adjoins(room, other)))
       })
 
+      if minute % 24 < 8 and worked == 0 and small.due_room(next, wet_until, minute) is some(due) {
+        if due != room { is_allowed = false }
+      }
+
       if minute % 24 < 8 and not is_blocked { worked += 1 }
       minute += 1
     }
 
+    if not is_allowed { continue }
     var later_next = next, later_wet_until = wet_until
     later_next[room] += 1
     later_wet_until[room] = minute + drying
@@ -137,6 +173,30 @@ test "on 60 small jobs the search finds the best plan, which the first often isn
   }
 
   expect improved >= 20
+}
+
+test "on 60 small jobs that are under way, the search finds the best plan for what's left" {
+  set_time_limit(120s)
+  var rng = random.new(8)
+  shifts = short_days(50)
+  for _ in 0..60 {
+    rooms = [two_coats(edit rng), two_coats(edit rng), two_coats(edit rng)]
+    var small = SmallJob { rooms, doors: [rng.chance(0.5), rng.chance(0.5), rng.chance(0.5)] }
+    for room in 0..3 {
+      if rng.chance(0.5) { small.done[room] = [rng.between(0, 30)] }
+      small.is_begun[room] = rng.chance(0.5)
+    }
+
+    job = small.job()
+    expect (try short_plan(job, shifts)).end == earliest_end(small, [0; 3], small.wet_until(), 0)
+  }
+}
+
+test "the crew may wait for a begun coat, if another step would hold that up for too long" {
+  job = job_of([[sand(8)], [done_coat(1), begun(coat(1, 30)), sand(1)]])
+  shifts = short_days(9)
+  expect order_of(try first_plan(job, shifts)) == [0, 1, 1]
+  expect order_of(try short_plan(job, shifts)) == [1, 0, 1]
 }
 
 test "the room with the most ahead of it goes first, and the others fill its wait" {
