@@ -6,7 +6,7 @@ import unicode
 import zone { Zone }
 import ./calendar { Calendar, Hours, MinuteOfDay, WallTime }
 import ./drying { Entry, Humidity }
-import ./job { Job, Room, Step }
+import ./job { Job, Room, Step, Work }
 import ./units { Labor, Time }
 import ./values { Mistake, wall_time_text }
 
@@ -19,6 +19,7 @@ pub data BadFile { line: Int?, message: Text }
 data StepDraft { line: Int, coat: Text?, labor: Labor }
 
 data DoneLine { line: Int, at: WallTime }
+data LeftLine { line: Int, labor: Labor }
 
 data RoomDraft {
   line: Int,
@@ -26,6 +27,7 @@ data RoomDraft {
   humidity: Humidity? = none,
   steps: List<StepDraft> = [],
   done: List<DoneLine> = [],        // one for each of its first steps
+  left: LeftLine? = none,           // for the step after those
   adjoins: List<(Int, Text)> = [],  // each name with its line
 }
 
@@ -109,9 +111,10 @@ fn Draft.read_line(edit self, line: Int, words: [Str], local: Zone) {
     "coat" => @room().read_coat(line, rest)
     "sand" => @room().read_sand(line, rest)
     "done" => @read_done(line, rest, local)
+    "left" => @read_left(line, rest)
     else => fail mistake(
-      "\"{keyword}\" isn't one of start, hours, off, dry, room, humidity, adjoins, coat, sand "
-        + "or done"
+      "\"{keyword}\" isn't one of start, hours, off, dry, room, humidity, adjoins, coat, sand, "
+        + "done or left"
     )
   }
 }
@@ -268,7 +271,15 @@ fn Draft.read_done(edit self, line: Int, words: [Str], local: Zone) {
   room.done.push(DoneLine { line, at })
 }
 
-// Fails unless the latest step is the first that isn't done.
+fn Draft.read_left(edit self, line: Int, words: [Str]) {
+  [length] = words else fail mistake("write this as: left 45m")
+  labor = values.labor(length)
+  edit room = @room()
+  room.check_latest_step()
+  room.left = LeftLine { line, labor }
+}
+
+// Fails unless the latest step may be given a done or a left line.
 fn RoomDraft.check_latest_step(self) {
   if @steps.is_empty() {
     fail mistake("\"{@name}\" has no coat or sanding above this line")
@@ -278,6 +289,8 @@ fn RoomDraft.check_latest_step(self) {
   if @done.size < @steps.size - 1 {
     fail mistake("an earlier step of \"{@name}\", on line {@steps[@done.size].line}, isn't done")
   }
+
+  if @left is not none { fail mistake("the step above already has a left line") }
 }
 
 // The start may be further down the file, so this is asked again once all of it is read.
@@ -348,6 +361,10 @@ fn Draft.finished_room(self, room: RoomDraft, local: Zone) -> Room {
 
 // Adds how far the step at this position of the room has got.
 fn Draft.step_at_start(self, room: RoomDraft, at: Int, take step: Step, local: Zone) -> Step {
+  if at == room.done.size and room.left is some(left) {
+    return Step { ..step, labor: left.labor, state: :begun }
+  }
+
   done = room.done.get(at) else return step
   @check_not_after_start(done.at, local) catch mistake {
     fail BadFile { line: done.line, message: mistake.message }
@@ -358,7 +375,8 @@ fn Draft.step_at_start(self, room: RoomDraft, at: Int, take step: Step, local: Z
 }
 
 fn Draft.finished_step(self, step: StepDraft, humidity: Humidity) -> Step {
-  claim if succeeds { @gives_step(step, humidity, result) }
+  claim if succeeds { @gives_work(step, humidity, result.work) }
+  claim if succeeds { result.labor == step.labor and result.state is :to_do }
 
   name = step.coat else return Step { work: :sand, labor: step.labor }
   entries = @drying.get(unicode.name_key(name))

@@ -286,6 +286,30 @@ test "a mistake in a done line is reported with its line" {
     == `6: there's no dry line for "fill"`
 }
 
+test "a left line gives its step's labor, which may be more than was first written" {
+  lines = "done 2027-01-10 06:00\nsand 1h\nLeft 3h\nsand 2h"
+  expect parse_in_utc(header + taped + lines).job.rooms[0].steps_left()
+    == [Step { work: :sand, labor: 180, state: :begun }, Step { work: :sand, labor: 120 }]
+}
+
+test "a mistake in a left line is reported with its line" {
+  (left, done) = ("left 5m\n", "done 2027-01-10 09:00\n")
+  expect problem(taped + each("left", "left 1h 30m")) == "7: write this as: left 45m"
+  expect problem(taped + "left 0m") == `7: expected at least a minute of labor, but found "0m"`
+  expect problem(left) == "4: this line has to come after a room line"
+  expect problem(taped + "room B\n" + left) == `8: "B" has no coat or sanding above this line`
+  expect problem(taped + done + left) == "8: the step above already has a done line"
+  expect problem(taped + left + each(left, done)) == "8: the step above already has a left line"
+  expect problem(taped + each("#\n", left) + "sand 1h\n" + left)
+    == `9: an earlier step of "A", on line 6, isn't done`
+}
+
+test "the message for an unknown keyword lists them all" {
+  expect problem("paint")
+    == `4: "paint" isn't one of start, hours, off, dry, room, humidity, `
+      + "adjoins, coat, sand, done or left"
+}
+
 test "a done time after the start is reported, wherever the start line is" {
   late = each("2027-01-11 00:01", "9999-12-31 24:00")
   message = "{late} is after the start, which is 2027-01-11 00:00"

@@ -217,9 +217,9 @@ spec fn Draft.adds_only_entries_of(self, earlier: Draft, words: [Str]) -> Bool {
   }
 }
 
-// The rest say what a draft gives. This is the step that was written, in a room of this humidity.
-spec fn Draft.gives_step(self, written: StepDraft, humidity: Humidity, step: Step) -> Bool {
-  step.labor == written.labor and match step.work {
+// The rest say what a draft gives. This is the work that was written, in a room of this humidity.
+spec fn Draft.gives_work(self, written: StepDraft, humidity: Humidity, work: Work) -> Bool {
+  match work {
     :sand => written.coat is none
     :coat(name, minutes) => {
       written.coat == name
@@ -229,12 +229,16 @@ spec fn Draft.gives_step(self, written: StepDraft, humidity: Humidity, step: Ste
   }
 }
 
-// A done coat dries from the time that was written.
-spec fn RoomDraft.gives_state(self, at: Int, step: Step, local: Zone) -> Bool {
+// A done coat dries from the time that was written, and a begun step needs the labor that's left.
+spec fn RoomDraft.gives_labor_and_state(self, at: Int, step: Step, local: Zone) -> Bool {
   if @done.get(at) is some(done) {
-    step.state is :done(dry_at) and dry_at == done.at.real_minute(local) + step.drying()
+    step.labor == @steps.get(at)?.labor
+      and step.state is :done(dry_at)
+      and dry_at == done.at.real_minute(local) + step.drying()
+  } else if at == @done.size and @left is some(left) {
+    step.labor == left.labor and step.state is :begun
   } else {
-    step.state is :to_do
+    step.labor == @steps.get(at)?.labor and step.state is :to_do
   }
 }
 
@@ -243,8 +247,8 @@ spec fn Draft.gives_room(self, written: RoomDraft, room: Room, local: Zone) -> B
     and room.steps.size == written.steps.size
     and written.humidity is some(humidity)
     and every at in 0..room.steps.size {
-      @gives_step(written.steps[at], humidity, room.steps[at])
-        and written.gives_state(at, room.steps[at], local)
+      @gives_work(written.steps[at], humidity, room.steps[at].work)
+        and written.gives_labor_and_state(at, room.steps[at], local)
     }
 }
 

@@ -23,6 +23,9 @@ import ./units
 //     adjoins Hall, Dining room
 //     coat tape 1h30m
 //     sand 45m
+//
+// To plan again from partway through, give the start a time, as in "start 2027-01-12 10:00". Then
+// write "done 2027-01-11 11:00" under each finished step, and "left 30m" under a begun one.
 data Options {
   file: cli.FileOrDash,  // the job file, or - for standard input
 }
