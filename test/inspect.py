@@ -9,7 +9,7 @@ import random
 import re
 import subprocess
 import time
-from datetime import date as Date, timedelta
+from datetime import date as Date, datetime, time as Time, timedelta
 
 # Each zone has a date on which its clocks change.
 ZONES = [
@@ -34,6 +34,7 @@ def make_job(rng, count, week, change):
     first_day = Date.fromisoformat(change) - timedelta(rng.randrange(4))
     return {
         "start": str(first_day),
+        "start time": None,
         "hours": week,
         "off": [str(first_day + timedelta(rng.randrange(-1, 9))) for _ in range(2)],
         # The entries are in no order, and their times may fall as well as rise.
@@ -49,23 +50,47 @@ def make_job(rng, count, week, change):
                     (work, rng.choice([1, 45, 120, 601]))
                     for work in ["tape", rng.choice(["sand", "hot mud"]), "fill", "sand"]
                 ][: rng.choice([3, 4, 4])],
+                "done": [],
+                "left": None,
             }
             for number in range(count)
         ],
     }
 
 
+def put_under_way(rng, job):
+    """Gives the job a start time, and marks steps as done or begun, at any hour and however soon."""
+    clocks = ["00:00", "00:30", "01:30", "01:45", "02:15", "09:45", "12:15", "23:30", "24:00"]
+    first_day = Date.fromisoformat(job["start"])
+    job["start time"] = rng.choice([None, *clocks])
+    times = [(first_day - timedelta(days), clock) for days in range(3) for clock in clocks]
+    times = [at for at in times if written(*at) <= start_of(job)]
+    for room in job["rooms"]:
+        count = rng.randint(0, len(room["steps"]))
+        room["done"] = sorted(rng.choices(times, k=count), key=lambda at: written(*at))
+        if count < len(room["steps"]):
+            room["left"] = rng.choice([None, None, 1, 30, 700])
+
+
 def job_file(job):
-    lines = [f"start {job['start']}", "off " + " ".join(job["off"])]
+    lines = [f"start {job['start']} {job['start time'] or ''}", "off " + " ".join(job["off"])]
     lines += [f"hours {day} {' '.join(ranges)}" for day, ranges in job["hours"].items()]
     for coat, times in job["table"].items():
         lines += [f"dry {coat} {at}% {minutes}m" for at, minutes in times.items()]
     for number, room in enumerate(job["rooms"]):
         lines += [f"room R{number}", f"humidity {room['humidity']}%"]
         lines += [f"adjoins R{other}" for other in room["adjoins"]]
-        for work, labor in room["steps"]:
+        for at, (work, labor) in enumerate(room["steps"]):
             lines.append(f"sand {labor}m" if work == "sand" else f"coat {work} {labor}m")
+            if at < len(room["done"]):
+                lines.append("done {} {}".format(*room["done"][at]))
+            elif at == len(room["done"]) and room["left"]:
+                lines.append(f"left {room['left']}m")
     return "\n".join(lines)
+
+
+def labor_left(room, at):
+    return room["left"] if at == len(room["done"]) and room["left"] else room["steps"][at][1]
 
 
 def drying_time(times, humidity):
@@ -93,6 +118,18 @@ def readings(date, clock):
     fields = (date.year, date.month, date.day, *map(int, clock.split(":")))
     guesses = {int(time.mktime((*fields, 0, 0, 0, is_summer))) for is_summer in (0, 1)}
     return sorted(guess // 60 for guess in guesses if time.localtime(guess)[:5] == fields)
+
+
+def written(date, clock):
+    """Reads a time in the job file. One that's skipped goes by the clock of two hours before."""
+    if found := readings(date, clock):
+        return found[-1]
+    earlier = datetime.combine(date, Time()) + timedelta(hours=int(clock[:2]) - 2)
+    return written(earlier.date(), f"{earlier.hour:02}{clock[2:]}") + 120
+
+
+def start_of(job):
+    return written(Date.fromisoformat(job["start"]), job["start time"] or "00:00")
 
 
 def minute(date, clock):
@@ -128,7 +165,7 @@ def samples(begins, ends):
 def read_rows(job, days):
     """Returns each row's times and other columns, and checks that the rows fill the hours."""
     found = []
-    free_at = minute(Date.fromisoformat(job["start"]) - timedelta(1), "12:00")
+    free_at = start_of(job)
     dates = [day(text.split("\n")[0]) for text in days]
     assert dates == sorted(set(dates))
     for date, text in zip(dates, days):
@@ -144,6 +181,30 @@ def read_rows(job, days):
     return found
 
 
+def done_coats(job, room):
+    """Returns each done coat's name, and when it's dry."""
+    return [
+        (work, written(*at) + drying_time(job["table"][work], room["humidity"]))
+        for (work, _), at in zip(room["steps"], room["done"])
+        if work != "sand"
+    ]
+
+
+def inspect_still_wet(job, blocks):
+    """Checks the first block of lines if any coat is still wet, and returns the other blocks."""
+    expected = [
+        (f"Still wet: R{number} {work}", dry_at)
+        for number, room in enumerate(job["rooms"])
+        for work, dry_at in done_coats(job, room)
+        if dry_at > start_of(job)
+    ]
+    if not expected:
+        return blocks
+    lines = [line.split(", until ") for line in blocks[0].split("\n")]
+    assert [(coat, moment(until)) for coat, until in lines] == expected, blocks[0]
+    return blocks[1:]
+
+
 def inspect_work(job, rows):
     rooms = job["rooms"]
     near = [{number, *room["adjoins"]} for number, room in enumerate(rooms)]
@@ -151,18 +212,29 @@ def inspect_work(job, rows):
         for other in room["adjoins"]:
             near[other].add(number)
 
-    done, wet_until = [0] * len(rooms), [0] * len(rooms)
+    done = [len(room["done"]) for room in rooms]
+    wet_until = [max((at for _, at in done_coats(job, room)), default=0) for room in rooms]
+    begun = [
+        number for number, room in enumerate(rooms)
+        if room["left"] and room["steps"][done[number]][0] != "sand"
+    ]
     rows = iter(rows)
     for row in rows:
         begins, ends, activity = row
         if activity == ["(wait)"]:
+            assert all(ends <= wet_until[other] for other in begun), row
             continue
 
         number = int(activity[0][1:])
-        work, labor = rooms[number]["steps"][done[number]]
+        if ready := [other for other in begun if wet_until[other] <= begins]:
+            assert number == ready[0], row
+            begun.remove(number)
+
+        work, _ = rooms[number]["steps"][done[number]]
+        labor = labor_left(rooms[number], done[number])
         done[number] += 1
         must_be_dry = near[number] if work == "sand" else [number]
-        assert all(wet_until[other] <= begins for other in must_be_dry), row
+        assert all(wet_until[other] <= begins and other not in begun for other in must_be_dry), row
 
         # A step's parts follow one another, with not even a wait between them.
         parts = [row]
@@ -187,7 +259,11 @@ def inspect_summary(job, rows, summary):
     pattern = r"Work ends (.+), after (\S+) of labor and (\S+) of waiting\.\n"
     end, labor, waiting = re.fullmatch(pattern, summary).groups()
     assert moment(end) == rows[-1][1] and rows[-1][2] != ["(wait)"], summary
-    assert length(labor) == sum(labor for room in job["rooms"] for _, labor in room["steps"])
+    assert length(labor) == sum(
+        labor_left(room, at)
+        for room in job["rooms"]
+        for at in range(len(room["done"]), len(room["steps"]))
+    )
     assert length(waiting) == sum(b - a for a, b, activity in rows if activity == ["(wait)"])
 
 
@@ -198,14 +274,21 @@ def run(job, stdout=subprocess.PIPE):
     )
 
 
-def inspect(seed, count, week, zone, change):
+def inspect(seed, count, week, zone, change, is_under_way):
     print(f"seed {seed}: {count} rooms in {zone}", flush=True)
     os.environ["TZ"] = zone
     time.tzset()
-    job = make_job(random.Random(seed), count, week, change)
+    rng = random.Random(seed)
+    job = make_job(rng, count, week, change)
+    if is_under_way:
+        put_under_way(rng, job)
     result = run(job)
     assert (result.returncode, result.stderr) == (0, ""), result
-    *days, summary = result.stdout.split("\n\n")
+    *days, summary = inspect_still_wet(job, result.stdout.split("\n\n"))
+    if all(len(room["done"]) == len(room["steps"]) for room in job["rooms"]):
+        assert (days, summary) == ([], "No work is left.\n"), result
+        return
+
     rows = read_rows(job, days)
     inspect_work(job, rows)
     inspect_summary(job, rows, summary)
@@ -214,7 +297,8 @@ def inspect(seed, count, week, zone, change):
 cases = [(count, week, *zone) for count in [1, 2, 3, 4, 5, 6] for week in WEEKS for zone in ZONES]
 cases += [(count, WEEKS[0], *ZONES[0]) for count in [12, 40, 2000]]
 for seed, case in enumerate(cases):
-    inspect(seed, *case)
+    inspect(seed, *case, is_under_way=False)
+    inspect(len(cases) + seed, *case, is_under_way=True)
 
 # A plan that's cut short mustn't look like a success.
 with open("/dev/full", "w") as full:
