@@ -24,6 +24,10 @@ pub data Room { name: Text, steps: List<Step> }
   where every at in 1..steps.size { steps[at].state is :to_do or steps[at - 1].state is :done(_) }
 
 pub fn Room.done_count(self) -> Size {
+  claim result <= @steps.size
+  claim every at in 0..@steps.size { (@steps[at].state is :done(_)) == (at < result) }
+  claim every at in result + 1..@steps.size { @steps[at].state is :to_do }
+
   @steps.find_where(step => step.state is not :done(_)) else @steps.size
 }
 
@@ -31,10 +35,14 @@ pub fn Room.steps_left(self) -> [Step] { @steps[@done_count()..] }
 
 // Returns when all of the coats that are done are dry, or `start` if that's later.
 pub fn Room.dry_at(self, start: Time) -> Time {
+  claim result == start or any step in @steps { step.state == :done(result) }
+  claim every step in @steps {
+    if step.state is :done(dry_at) { dry_at <= result }
+  }
+
   var latest = start
   for step in @steps {
-    :done(dry_at) = step.state else break
-    latest = max(latest, dry_at)
+    if step.state is :done(dry_at) { latest = max(latest, dry_at) }
   }
 
   latest

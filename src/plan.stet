@@ -22,6 +22,10 @@ pub type Plan {
   claim rules.only_in_working_hours(@shifts, @tasks)
   claim rules.tasks_get_their_labor(@job, @tasks)
   claim rules.no_step_twice(@tasks)
+  claim rules.no_done_step_planned(@job, @tasks)
+  claim rules.no_harm_to_done_coats(@job, @tasks)
+  claim rules.no_dust_on_begun_coats(@job, @tasks)
+  claim rules.begun_coats_come_first(@job, @tasks)
 
   // Booking and printing both rely on this.
   claim are_in_order(@shifts)
@@ -39,6 +43,28 @@ pub type Plan {
     every step in 0..@progress[room].steps_done {
       rules.is_done(@job, room, step) or rules.has_step(@tasks, room, step)
     }
+  }
+
+  // `progress` also sums up the steps that were done or begun at the start.
+  claim every room in 0..@progress.size {
+    steps = @job.rooms[room].steps
+    next = @progress[room].steps_done
+    rules.done_coats_are_dry(@job.rooms[room], @progress[room].dry_at)
+      and not rules.is_done(@job, room, next)
+      and every later in next + 1..steps.size { steps[later].state is :to_do }
+  }
+
+  // `begun` has each room whose next step is a begun coat. Only its done coats hold that up.
+  claim every room in 0..@progress.size {
+    rules.is_begun_coat(@job, room, @progress[room].steps_done) == @begun.has(room)
+  }
+  claim every j in 0..@begun.size {
+    every i in 0..j { @begun[i] < @begun[j] }
+  }
+  claim every room in @begun {
+    room < @progress.size
+      and (@progress[room].dry_at <= @end
+        or not rules.done_coats_are_dry(@job.rooms[room], @progress[room].dry_at - 1))
   }
 
 pub fn Plan.new(job: Job, shifts: [Span], start: Time) -> Plan {

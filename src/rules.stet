@@ -1,6 +1,6 @@
 // What a plan has to be, in the words of the spec. Only claims use these rules.
 import ./booking { Booking, is_in_a_shift, minutes_in }
-import ./job { Job }
+import ./job { Job, Room }
 import ./units { Span }
 
 // One step of one room, and when it's done.
@@ -90,6 +90,74 @@ pub spec fn no_step_left_out(job: Job, tasks: [Task]) -> Bool {
   every room in 0..job.rooms.size {
     every step in 0..job.rooms[room].steps.size {
       is_done(job, room, step) or has_step(tasks, room, step)
+    }
+  }
+}
+
+pub spec fn no_done_step_planned(job: Job, tasks: [Task]) -> Bool {
+  every task in tasks { not is_done(job, task.room, task.step) }
+}
+
+pub spec fn done_coats_are_dry(room: Room, time: Int) -> Bool {
+  every step in room.steps {
+    if step.state is :done(dry_at) { dry_at <= time }
+  }
+}
+
+pub spec fn no_harm_to_done_coats(job: Job, tasks: [Task]) -> Bool {
+  every task in tasks {
+    every room in 0..job.rooms.size {
+      if task.room == room or (is_sanding(job, task) and share_air(job, task.room, room)) {
+        done_coats_are_dry(job.rooms[room], task.time.start)
+      }
+    }
+  }
+}
+
+pub spec fn is_begun_coat(job: Job, room: Int, step: Int) -> Bool {
+  0 <= room < job.rooms.size
+    and job.rooms[room].steps.get(step) is some(found)
+    and found.state is :begun
+    and found.work is not :sand
+}
+
+spec fn is_finished_by(tasks: [Task], room: Int, step: Int, time: Int) -> Bool {
+  any task in tasks {
+    task.room == room and task.step == step and task.time.end <= time
+  }
+}
+
+spec fn is_dry_by(job: Job, tasks: [Task], room: Int, step: Int, time: Int) -> Bool {
+  any task in tasks {
+    task.room == room and task.step == step and dry_at(job, task) <= time
+  }
+}
+
+// A begun coat is wet from before the start, so sanding can't get in ahead of it.
+pub spec fn no_dust_on_begun_coats(job: Job, tasks: [Task]) -> Bool {
+  every sanding in tasks {
+    every room in 0..job.rooms.size {
+      every step in 0..job.rooms[room].steps.size {
+        if is_sanding(job, sanding)
+            and share_air(job, sanding.room, room)
+            and is_begun_coat(job, room, step) {
+          is_dry_by(job, tasks, room, step, sanding.time.start)
+        }
+      }
+    }
+  }
+}
+
+// Once a begun coat's room is dry, only one that's earlier in the file may start ahead of it.
+pub spec fn begun_coats_come_first(job: Job, tasks: [Task]) -> Bool {
+  every task in tasks {
+    every room in 0..job.rooms.size {
+      every step in 0..job.rooms[room].steps.size {
+        if is_begun_coat(job, room, step) and done_coats_are_dry(job.rooms[room], task.time.start) {
+          is_finished_by(tasks, room, step, task.time.start)
+            or (is_begun_coat(job, task.room, task.step) and task.room <= room)
+        }
+      }
     }
   }
 }
