@@ -131,14 +131,18 @@ pub fn WallTime.real_minute(self, local: Zone) -> Int {
   latest.seconds().ceil_div(60)
 }
 
+pub data Start { date: Date, minute: MinuteOfDay? }
+
+pub fn Start.wall_time(self) -> WallTime { WallTime { date: @date, minute: @minute else 0 } }
+
 // A start with no time is 00:00. But if the clocks go from 23:30 to 00:30, that would mean 01:00,
 // and the crew would lose the start of its day.
-pub fn start_minute(date: Date, minute: MinuteOfDay?, local: Zone) -> Int {
-  if minute is none and local.to_moment(midnight_of(date)) is :skipped(_, _) {
-    return local.start_of_day(date).seconds().ceil_div(60)
+pub fn Start.real_minute(self, local: Zone) -> Int {
+  if @minute is none and local.to_moment(midnight_of(@date)) is :skipped(_, _) {
+    return local.start_of_day(@date).seconds().ceil_div(60)
   }
 
-  WallTime { date, minute: minute else 0 }.real_minute(local)
+  @wall_time().real_minute(local)
 }
 
 fn midnight_of(date: Date) -> LocalTime {

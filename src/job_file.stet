@@ -4,7 +4,7 @@ part job_file_rules
 import time { Date }
 import unicode
 import zone { Zone }
-import ./calendar { Calendar, Hours, MinuteOfDay, WallTime }
+import ./calendar { Calendar, Hours, MinuteOfDay, Start, WallTime }
 import ./drying { Entry, Humidity }
 import ./job { Job, Room, Step, Work }
 import ./units { Labor, Time }
@@ -33,8 +33,7 @@ data RoomDraft {
 
 // The maps' keys come from unicode.name_key.
 data Draft {
-  first_day: Date? = none,
-  start_time: MinuteOfDay? = none,
+  start: Start? = none,
   hours: List<Hours> = [],
   days_off: Set<Date> = Set(),
   drying: Map<Text, List<Entry>> = Map(),
@@ -49,7 +48,7 @@ pub fn parse(bytes: [u8], local: Zone) -> JobFile {
   }
 
   draft = read_lines(words_by_line(bytes), local)
-  JobFile { calendar: draft.calendar(), job: draft.job(local), start: draft.start(local) }
+  JobFile { calendar: draft.calendar(), job: draft.job(local), start: draft.real_start(local) }
 }
 
 fn words_by_line(bytes: [u8]) -> List<List<Str>> {
@@ -110,8 +109,8 @@ fn Draft.read_line(edit self, line: Int, words: [Str], local: Zone) {
     "adjoins" => @room().read_adjoins(line, rest.join(" "))
     "coat" => @room().read_coat(line, rest)
     "sand" => @room().read_sand(line, rest)
-    "done" => @read_done(line, rest, local)
-    "left" => @read_left(line, rest)
+    "done" => @room().read_done(line, rest, @start, local)
+    "left" => @room().read_left(line, rest)
     else => fail mistake(
       "\"{keyword}\" isn't one of start, hours, off, dry, room, humidity, adjoins, coat, sand, "
         + "done or left"
@@ -121,9 +120,10 @@ fn Draft.read_line(edit self, line: Int, words: [Str], local: Zone) {
 
 fn Draft.read_start(edit self, words: [Str]) {
   if not (1 <= words.size <= 2) { fail mistake("write this as: start 2027-01-11") }
-  if @first_day is not none { fail mistake("the job already has a start date") }
-  @first_day = values.date(words[0])
-  @start_time = if words.get(1) is some(clock) { values.time_of_day(clock) } else { none }
+  if @start is not none { fail mistake("the job already has a start date") }
+  date = values.date(words[0])
+  minute = if words.get(1) is some(clock) { values.time_of_day(clock) } else { none }
+  @start = Start { date, minute }
 }
 
 fn Draft.read_hours(edit self, words: [Str]) {
@@ -254,29 +254,25 @@ fn RoomDraft.read_sand(edit self, line: Int, words: [Str]) {
   @steps.push(StepDraft { line, coat: none, labor: values.labor(length) })
 }
 
-fn Draft.read_done(edit self, line: Int, words: [Str], local: Zone) {
+fn RoomDraft.read_done(edit self, line: Int, words: [Str], start: Start?, local: Zone) {
   [date, clock] = words else fail mistake("write this as: done 2027-01-11 15:30")
   at = WallTime { date: values.date(date), minute: values.time_of_day(clock) }
-  @room().check_latest_step()
-  @check_not_after_start(at, local)
-
-  edit room = @room()
-  if room.done.last()?.at is some(previous)
-      and at.real_minute(local) < previous.real_minute(local) {
+  @check_latest_step()
+  check_not_after(start, at, local)
+  if @done.last()?.at is some(previous) and at.real_minute(local) < previous.real_minute(local) {
     fail mistake(
       "{wall_time_text(at)} is before the previous step was done, at {wall_time_text(previous)}"
     )
   }
 
-  room.done.push(DoneLine { line, at })
+  @done.push(DoneLine { line, at })
 }
 
-fn Draft.read_left(edit self, line: Int, words: [Str]) {
+fn RoomDraft.read_left(edit self, line: Int, words: [Str]) {
   [length] = words else fail mistake("write this as: left 45m")
   labor = values.labor(length)
-  edit room = @room()
-  room.check_latest_step()
-  room.left = LeftLine { line, labor }
+  @check_latest_step()
+  @left = LeftLine { line, labor }
 }
 
 // Fails unless the latest step may be given a done or a left line.
@@ -294,11 +290,11 @@ fn RoomDraft.check_latest_step(self) {
 }
 
 // The start may be further down the file, so this is asked again once all of it is read.
-fn Draft.check_not_after_start(self, at: WallTime, local: Zone) {
-  date = @first_day else return
-  if at.real_minute(local) > calendar.start_minute(date, @start_time, local) {
-    start = WallTime { date, minute: @start_time else 0 }
-    fail mistake("{wall_time_text(at)} is after the start, which is {wall_time_text(start)}")
+fn check_not_after(start: Start?, at: WallTime, local: Zone) {
+  if start is some(known) and at.real_minute(local) > known.real_minute(local) {
+    fail mistake(
+      "{wall_time_text(at)} is after the start, which is {wall_time_text(known.wall_time())}"
+    )
   }
 }
 
@@ -309,14 +305,14 @@ fn missing(keyword: Str) -> BadFile {
 fn too_late() -> BadFile { BadFile { line: none, message: units.too_late } }
 
 fn Draft.calendar(self) -> Calendar {
-  first_day = @first_day else fail missing("start")
+  first_day = @start?.date else fail missing("start")
   if @hours.is_empty() { fail missing("hours") }
   Calendar { first_day, hours: @hours, days_off: @days_off }
 }
 
-fn Draft.start(self, local: Zone) -> Time {
-  first_day = @first_day else fail missing("start")
-  Time.of(calendar.start_minute(first_day, @start_time, local)) else fail too_late()
+fn Draft.real_start(self, local: Zone) -> Time {
+  start = @start else fail missing("start")
+  Time.of(start.real_minute(local)) else fail too_late()
 }
 
 fn Draft.job(self, local: Zone) -> Job {
@@ -366,7 +362,7 @@ fn Draft.step_at_start(self, room: RoomDraft, at: Int, take step: Step, local: Z
   }
 
   done = room.done.get(at) else return step
-  @check_not_after_start(done.at, local) catch mistake {
+  check_not_after(@start, done.at, local) catch mistake {
     fail BadFile { line: done.line, message: mistake.message }
   }
 

@@ -75,11 +75,12 @@ spec fn Draft.has_drying_line(self, words: [Str]) -> Bool {
 spec fn Draft.has_start(self, words: [Str]) -> Bool {
   1 <= words.size <= 2
     and values.date(words[0]) returns date
-    and @first_day == date
+    and @start is some(start)
+    and start.date == date
     and if words.size == 1 {
-      @start_time is none
+      start.minute is none
     } else {
-      values.time_of_day(words[1]) returns minute and @start_time == minute
+      values.time_of_day(words[1]) returns minute and start.minute == minute
     }
 }
 
@@ -165,8 +166,7 @@ spec fn Draft.is_record_of(self, lines: [List<Str>]) -> Bool {
 
 // The next few say what reading one line may do. To begin with, it loses nothing.
 spec fn Draft.keeps(self, earlier: Draft) -> Bool {
-  (earlier.first_day is none
-      or (@first_day == earlier.first_day and @start_time == earlier.start_time))
+  (earlier.start is none or @start == earlier.start)
     and (every date in earlier.days_off { @days_off.has(date) })
     and (every key, entries in earlier.drying {
       every entry in entries { @has_entry(key, entry) }
@@ -279,8 +279,9 @@ spec fn Draft.knows_positions(self) -> Bool {
 spec fn Draft.gives(self, file: JobFile, local: Zone) -> Bool {
   @gives_rooms(file.job, local)
     and @gives_doors(file.job)
-    and @first_day == file.calendar.first_day
-    and file.start == calendar.start_minute(file.calendar.first_day, @start_time, local)
+    and @start is some(start)
+    and start.date == file.calendar.first_day
+    and start.real_minute(local) == file.start
     and @hours == file.calendar.hours
     and identical(@days_off, file.calendar.days_off)
 }
