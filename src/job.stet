@@ -70,7 +70,13 @@ pub fn Job.adjoin(edit self, a: Size, b: Size) {
 
 pub fn Job.step_count(self) -> Int { @rooms.sum(room => room.steps.size) }
 
-pub fn Job.is_done(self) -> Bool { @rooms.all(room => room.steps_left().is_empty()) }
+pub fn Job.is_done(self) -> Bool {
+  claim result == every room in @rooms {
+    every step in room.steps { step.state is :done(_) }
+  }
+
+  @rooms.all(room => room.done_count() == room.steps.size)
+}
 
 pub fn Job.labor_left(self) -> Int {
   @rooms.sum(room => room.steps_left().sum(step => Int(step.labor)))

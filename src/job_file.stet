@@ -70,6 +70,7 @@ fn read_lines(lines: [List<Str>], local: Zone) -> Draft {
   for index, words in lines {
     invariant draft.has_lines(lines[..index])
     invariant draft.has_only_steps_of(lines[..index])
+    invariant draft.has_only_progress_of(lines[..index])
     invariant draft.has_only_humidities_of(lines[..index])
     invariant draft.has_only_hours_of(lines[..index])
     invariant draft.has_only_entries_of(lines[..index])
@@ -85,8 +86,10 @@ fn read_lines(lines: [List<Str>], local: Zone) -> Draft {
 fn mistake(message: Str) -> Mistake { Mistake { message } }
 
 fn Draft.read_line(edit self, line: Int, words: [Str], local: Zone) {
-  claim if succeeds { @keeps(old self) and @has_line(line, words, @rooms.size - 1) }
+  claim if succeeds { @keeps(old self) }
+  claim if succeeds { @has_line(line, words, @rooms.size - 1) }
   claim if succeeds { @adds_only_step_of(old self, line, words) }
+  claim if succeeds { @adds_only_progress_of(old self, line, words) }
   claim if succeeds { @adds_only_humidity_of(old self, words) }
   claim if succeeds { @adds_only_hours_of(old self, words) }
   claim if succeeds { @adds_only_entries_of(old self, words) }
@@ -119,6 +122,8 @@ fn Draft.read_line(edit self, line: Int, words: [Str], local: Zone) {
 }
 
 fn Draft.read_start(edit self, words: [Str]) {
+  claim if succeeds { (old @start) is none and @has_start(words) }
+
   if not (1 <= words.size <= 2) { fail mistake("write this as: start 2027-01-11") }
   if @start is not none { fail mistake("the job already has a start date") }
   date = values.date(words[0])
@@ -169,6 +174,11 @@ fn Draft.read_hours(edit self, words: [Str]) {
 }
 
 fn Draft.read_days_off(edit self, words: [Str]) {
+  claim every date in old @days_off { @days_off.has(date) }
+  claim if succeeds {
+    every word in words { values.date(word) returns date and @days_off.has(date) }
+  }
+
   if words.is_empty() { fail mistake("write this as: off 2027-01-18") }
   for word in words { @days_off.add(values.date(word)) }
 }
@@ -196,6 +206,18 @@ fn drying_line(words: [Str]) -> DryingLine {
 
 fn Draft.read_drying(edit self, words: [Str]) {
   claim if succeeds { @has_drying_line(words) }
+  claim every key, entries in old @drying {
+    every entry in entries { @has_entry(key, entry) }
+  }
+
+  claim if succeeds {
+    drying_line(words) returns row and every key, entries in @drying {
+      every entry in entries {
+        (old self).has_entry(key, entry)
+          or (unicode.name_key(row.name) == key and row.entries.has(entry))
+      }
+    }
+  }
 
   row = drying_line(words)
   edit entries = @drying.get_or_insert(unicode.name_key(row.name), [])
@@ -277,11 +299,13 @@ fn RoomDraft.read_left(edit self, line: Int, words: [Str]) {
 
 // Fails unless the latest step may be given a done or a left line.
 fn RoomDraft.check_latest_step(self) {
+  claim succeeds == (@steps.size == @done.size + 1 and @left is none)
+
   if @steps.is_empty() {
     fail mistake("\"{@name}\" has no coat or sanding above this line")
   }
 
-  if @done.size == @steps.size { fail mistake("the step above already has a done line") }
+  if @done.size >= @steps.size { fail mistake("the step above already has a done line") }
   if @done.size < @steps.size - 1 {
     fail mistake("an earlier step of \"{@name}\", on line {@steps[@done.size].line}, isn't done")
   }

@@ -29,6 +29,21 @@ spec fn says_step(words: [Str], step: StepDraft) -> Bool {
     }
 }
 
+spec fn says_done(words: [Str], done: DoneLine) -> Bool {
+  begins_with(words, "done")
+    and words.size == 3
+    and values.date(words[1]) returns date
+    and values.time_of_day(words[2]) returns minute
+    and done.at == WallTime { date, minute }
+}
+
+spec fn says_left(words: [Str], left: LeftLine) -> Bool {
+  begins_with(words, "left")
+    and words.size == 2
+    and values.labor(words[1]) returns labor
+    and left.labor == labor
+}
+
 // These words come after the keyword, as in: mon-fri 07:00-12:00 12:30-15:30
 spec fn says_hours(words: [Str], hours: Hours) -> Bool {
   words.size >= 2
@@ -98,6 +113,10 @@ spec fn Draft.has_line(self, line: Int, words: [Str], room: Int) -> Bool {
       and every name in words[1..].join(" ").parts(',') { @rooms[room].has_door(name.trim()) }
   } else if is_step_line(words) {
     is_in_a_room and any step in @rooms[room].steps { step.line == line }
+  } else if begins_with(words, "done") {
+    is_in_a_room and any done in @rooms[room].done { done.line == line }
+  } else if begins_with(words, "left") {
+    is_in_a_room and @rooms[room].left?.line == line
   } else if begins_with(words, "start") {
     @has_start(words[1..])
   } else if begins_with(words, "hours") {
@@ -131,6 +150,33 @@ spec fn Draft.has_only_steps_of(self, lines: [List<Str>]) -> Bool {
   }
 }
 
+// Whether the step at this position is the room's last one above the line.
+spec fn RoomDraft.is_step_above(self, at: Int, line: Int) -> Bool {
+  0 <= at < @steps.size
+    and @steps[at].line < line
+    and (at + 1 == @steps.size or line < @steps[at + 1].line)
+}
+
+// A step is done or begun only if a line below it says so.
+spec fn Draft.has_only_progress_of(self, lines: [List<Str>]) -> Bool {
+  every room in 0..@rooms.size {
+    own = @rooms[room]
+    (every at in 0..own.done.size {
+      line = own.done[at].line
+      1 <= line <= lines.size
+        and latest_room(lines[..line]) == room
+        and says_done(lines[line - 1], own.done[at])
+        and own.is_step_above(at, line)
+    })
+      and if own.left is some(left) {
+        1 <= left.line <= lines.size
+          and latest_room(lines[..left.line]) == room
+          and says_left(lines[left.line - 1], left)
+          and own.is_step_above(own.done.size, left.line)
+      }
+  }
+}
+
 // No room is given a humidity by default.
 spec fn Draft.has_only_humidities_of(self, lines: [List<Str>]) -> Bool {
   every room in 0..@rooms.size {
@@ -159,6 +205,7 @@ spec fn Draft.has_only_entries_of(self, lines: [List<Str>]) -> Bool {
 spec fn Draft.is_record_of(self, lines: [List<Str>]) -> Bool {
   @has_lines(lines)
     and @has_only_steps_of(lines)
+    and @has_only_progress_of(lines)
     and @has_only_humidities_of(lines)
     and @has_only_hours_of(lines)
     and @has_only_entries_of(lines)
@@ -180,6 +227,8 @@ spec fn RoomDraft.keeps(self, earlier: RoomDraft) -> Bool {
     and (earlier.humidity is none or @humidity == earlier.humidity)
     and earlier.adjoins.is_prefix_of(@adjoins)
     and earlier.steps.is_prefix_of(@steps)
+    and earlier.done.is_prefix_of(@done)
+    and (earlier.left is none or (@left == earlier.left and @done == earlier.done))
 }
 
 // The only step that a line may add is its own, in the latest room.
@@ -192,6 +241,24 @@ spec fn Draft.adds_only_step_of(self, earlier: Draft, line: Int, words: [Str]) -
         and room == @rooms.size - 1
         and steps[had].line == line
         and says_step(words, steps[had]))
+  }
+}
+
+// The only step that a line may mark as done or begun is the latest.
+spec fn Draft.adds_only_progress_of(self, earlier: Draft, line: Int, words: [Str]) -> Bool {
+  every room in 0..@rooms.size {
+    own = @rooms[room]
+    had_done = if room < earlier.rooms.size { earlier.rooms[room].done.size } else { 0 }
+    had_left = room < earlier.rooms.size and earlier.rooms[room].left is not none
+    is_latest = room == @rooms.size - 1 and own.steps.size == had_done + 1
+    (own.done.size == had_done
+        or (is_latest
+          and own.done.size == had_done + 1
+          and own.done[had_done].line == line
+          and says_done(words, own.done[had_done])))
+      and if not had_left and own.left is some(left) {
+        is_latest and left.line == line and says_left(words, left)
+      }
   }
 }
 

@@ -51,6 +51,10 @@ fn daily_plan(file: JobFile, local: Zone) -> Text? {
     every shift in plan.shifts { file.start <= shift.start }
   }
 
+  claim before report.still_wet(job, start, shown_in) {
+    identical(job, file.job) and start == file.start and identical(shown_in, local)
+  }
+
   claim if result is some(text) {
     any report.still_wet(_, _, _) returned wet {
       (file.job.is_done() and text.bytes == wet.bytes + report.no_work.bytes)
