@@ -74,12 +74,15 @@ pub fn Plan.new(job: Job, shifts: [Span], start: Time) -> Plan {
     Progress { steps_done: room.done_count(), dry_at: room.dry_at(start) }
   })
 
-  var begun = List<Size>()
+  var begun = List<Size>(), steps_left = 0
   for room in 0..progress.size {
     if is_begun_coat(job, room, progress[room].steps_done) { begun.push(room) }
+    steps_left += job.rooms[room].steps.size - progress[room].steps_done
   }
 
-  Plan { job, shifts, tasks: [], end: start, begun, progress }
+  var tasks = List<Task>()
+  tasks.reserve(steps_left)
+  Plan { job, shifts, tasks, end: start, begun, progress }
 }
 
 fn is_begun_coat(job: Job, room: Size, step: Size) -> Bool {

@@ -69,13 +69,13 @@ fn start_in(plan: Plan, room: Size) -> Time? {
 
 // Returns `wanted`, unless the crew can get back to a begun coat by the time that it could start
 // there.
-fn next_room(plan: Plan, wanted: Size) -> Size {
+inline fn next_room(plan: Plan, wanted: Size) -> Size {
+  if plan.begun.is_empty() { return wanted }
   begun = next_begun_coat(plan) else return wanted
   if start_in(plan, wanted) is some(start) and start < begun.start { wanted } else { begun.room }
 }
 
 fn next_begun_coat(plan: Plan) -> Opening? {
-  if plan.begun.is_empty() { return none }
   var start = try booking.earliest_start(plan.shifts, plan.end)
   if plan.due_at(start) is none {
     soonest = try plan.begun.filter_map(room => plan.ready_at(room)).min()
