@@ -69,15 +69,17 @@ Work ends Thu 2027-01-14 07:30, after 14h15m of labor and 10h15m of waiting.
 
 | Line | Meaning |
 |-|-|
-| `start 2027-01-11` | The first day that the crew may work. |
+| `start 2027-01-11 10:00` | When the plan begins. Without a time, it's 00:00. |
 | `hours mon-fri 07:00-12:00 12:30-15:30` | Working hours, on a 24-hour clock. Add lines for other days, such as `hours sat 08:00-12:00`. |
 | `off 2027-01-18 2027-02-15` | Days off, if there are any. |
 | `dry tape 40% 12h, 60% 18h` | How long a type of coat takes to dry at each humidity. You choose the names. |
-| `room Dining room` | Begins a room. The four lines below describe the latest one. |
+| `room Dining room` | Begins a room. The six lines below describe the latest one. |
 | `humidity 55%` | Its expected humidity, as a whole percentage. |
 | `adjoins Hall, Kitchen` | Rooms that its dust reaches. Saying so in either room is enough. |
 | `coat tape 1h30m` | A coat, and its labor. Steps are done in the order that they're written. |
 | `sand 45m` | Sanding, and its labor. |
+| `done 2027-01-11 11:00` | When the step above was finished. |
+| `left 30m` | The step above is begun, and needs this much more labor. |
 | `# a note` | A comment, on a line of its own. |
 
 A time from `1:00` to `5:59` could be morning or afternoon, so it's refused: write `01:00` or `13:00`.
@@ -100,6 +102,72 @@ twice is printed as `01:30 (1st)` or `01:30 (2nd)`.
 The file may be `-`, for standard input. The exit code is 1 for a mistake in the job, 2 for a wrong
 command, an unreadable file or an unknown time zone, and 3 if the plan couldn't be written.
 
+## Planning again from partway through
+
+Keep the file, move its start, and record where the crew has got to. examples/partway.job is
+
+```
+start 2027-01-12 10:00
+hours mon-fri 07:00-12:00 12:30-15:30
+
+dry tape    40% 12h, 60% 18h, 80% 36h
+dry finish  40% 4h,  60% 6h,  80% 20h
+
+room Bedroom
+  humidity 40%
+  adjoins Bath
+  coat tape 3h
+    done 2027-01-11 10:00
+  coat finish 2h
+    left 30m
+  sand 1h30m
+
+room Bath
+  humidity 70%
+  coat tape 1h
+    done 2027-01-11 11:00
+  coat finish 45m
+  sand 30m
+```
+
+and its plan is
+
+```
+Still wet: Bath tape, until Tue 2027-01-12 23:00
+
+Tue 2027-01-12
+  10:00-10:30    30m  Bedroom  finish  dries 4h, until Tue 2027-01-12 14:30
+  10:30-12:00  1h30m  (wait)
+  12:30-15:30     3h  (wait)
+
+Wed 2027-01-13
+  07:00-08:30  1h30m  Bedroom  sand
+  08:30-09:15    45m  Bath     finish  dries 20h, until Thu 2027-01-14 05:15
+  09:15-12:00  2h45m  (wait)
+  12:30-15:30     3h  (wait)
+
+Thu 2027-01-14
+  07:00-07:30    30m  Bath     sand
+
+Work ends Thu 2027-01-14 07:30, after 3h15m of labor and 10h15m of waiting.
+```
+
+- A done step isn't planned. A done coat dries from its time, and until then holds up its room and
+  the sanding next door, even if a later step was done on top of it. Those that dry after the start
+  are listed first. If every step is done, `No work is left.` takes the place of the days.
+- A begun coat is wet until it's been finished and has dried. The crew goes back to it before it
+  starts any other step, unless its room's earlier coats are still drying. Of several that are ready,
+  it takes the first in the file. A begun sanding is planned like any other.
+- `left` may be more than the labor that was first written. The summary counts from the start on.
+- A step may have one `done` or `left` line, and only if its room's earlier steps are all done. A
+  `done` time can't be after the start, or before that of the room's previous step.
+- Times are written as in `hours`, so `24:00` is fine and `2:30` is refused. One that the clocks skip
+  or show twice means the later moment.
+
+**What's done is taken on your word,** even if it was outside the hours, overlapped other work or came
+too soon. So if you write `done 2027-01-11 07:00` for a coat that was finished at 19:00, there's no
+warning, and the plan takes it to be dry twelve hours before it is.
+
 ## How short is the plan?
 
 The program makes a first plan, and then tries other orders for up to a couple of seconds. The
@@ -113,41 +181,51 @@ that prints a plan. That a good file gets a plan, with no crash, is only tested.
 
 **The job is the file's** (src/job_file_rules.stet).
 - Each room has just the steps that are written under it, in that order, with their labor.
+- A step is done or begun just if a `done` or `left` line under it says so. A done coat dries from
+  that line's time, and a begun step has that line's labor in place of its own.
 - Each coat's drying time is the table's for its own type and its own room's humidity, by the rule
   above. The table has one entry for each of a `dry` line's pieces between commas, and no others.
 - Every name in an `adjoins` line makes the two rooms adjoin, both ways.
-- The calendar has the `start` date and every day off, and no hours that the file doesn't give.
+- The plan's start is the `start` line's date and time. The calendar has every day off, and no hours
+  that the file doesn't give.
 - No range of an `hours` line starts or ends with a one-digit hour from 1 to 5, and each one ends by
   the time that those to its right start.
 
 Splitting the file into lines and words is only tested. So is reading a single value: `1h30m`,
-`55%`, a date, a range of days or times, or the name and numbers on a `dry` line. So are the
-other refusals, such as of two rooms with one name, and which mistake is reported, in what words.
+`55%`, a date, a time, a range of days or times, or the name and numbers on a `dry` line. So is
+which moment a `start` or `done` time means in the time zone. So are the other refusals, such as of
+two rooms with one name or a `done` time after the start, and which mistake is reported, in what
+words.
 
 **The plan keeps the rules** (src/rules.stet and src/calendar.stet).
 - Nobody sands while that room or an adjoining one has wet compound.
 - No step starts until the room's earlier coats have had their full drying time.
+- Both of those hold for coats that are done or begun, as well as for planned ones.
+- Once a begun coat's room is dry, no step starts ahead of it but a begun coat earlier in the file.
 - The crew does one thing at a time.
-- Every second of work is within the hours on the wall clock, on or after the start date, and not on
-  a day off, whatever the clocks do. The shifts come in order, and don't overlap.
-- Every step is planned exactly once, in its room's order, with exactly its labor.
+- Every second of work is within the hours on the wall clock, and not on a day off, whatever the
+  clocks do. The shifts come in order, don't overlap, and have no time before the start.
+- No done step is planned. Every other is planned exactly once, in its room's order, with exactly the
+  labor that it has left.
 
 These take the time zone's offsets on trust. It's only tested that the zone is the one that `TZ`
 names, and that the plan isn't held up for nothing, by hours that are left out or by rooms that
-don't really adjoin.
+don't really adjoin. So is that the crew doesn't wait while a begun coat is ready.
 
 **The rows are the plan** (src/timetable.stet, src/report.stet and src/main.stet).
 - Each stretch of planned work has one row, in order of time, and there's no other work. Waits fill
   the rest of the shifts, up to the end of the work.
 - What's written is the plan for the file that was read, with a line for each row, and then the
-  summary. After planning, the exit code is 0 only if all of it was written. That lining up the
-  columns gives one line for each row is checked on every run.
+  summary. `No work is left.` stands in for those only if every step is done.
+- After planning, the exit code is 0 only if all of it was written. That lining up the columns gives
+  one line for each row is checked on every run.
 
 These stop at the wording: a row's times, length, names and drying note, the day headings and the
-summary's totals are only tested.
+summary's totals are only tested. So are the `Still wet` lines, and which coats get one.
 
-**The tests.** test/inspect.py runs the built program on 171 made-up jobs of up to 2,000 rooms, with
-tables that rise and fall, four kinds of week, and seven changes of the clocks. It checks every
-printed column and total against the job, with none of the program's code. Other tests read back
-generated job files, and compare generated calendars with the wall clock. How short a plan is isn't
-proved: on 60 small jobs, a test compares it with the best of all possible orders.
+**The tests.** test/inspect.py runs the built program on 342 made-up jobs of up to 2,000 rooms, with
+tables that rise and fall, four kinds of week, and seven changes of the clocks. Half of them are
+under way, with steps that are done or begun. It checks every printed column and total against the
+job, with none of the program's code. Other tests read back generated job files, and compare
+generated calendars with the wall clock. How short a plan is isn't proved: on 120 small jobs, half
+of them under way, tests compare it with the best of all possible orders.
