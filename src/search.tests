@@ -1,4 +1,3 @@
-import arrays
 import ./job { Step }
 import ./helpers { begun, coat, done_coat, job_of, sand, short_days }
 
@@ -47,7 +46,11 @@ fn SmallJob.due_room(self, next: [Int; 3], wet_until: [Int; 3], minute: Int) -> 
   [0, 1, 2].find_where(room => @has_begun_coat(room, next) and wet_until[room] <= minute)
 }
 
-fn SmallJob.wet_until(self) -> [Int; 3] { arrays.map(@done, coats => Int(coats.max() else 0)) }
+fn SmallJob.wet_until(self) -> [Int; 3] {
+  var latest = [0; 3]
+  for room, coats in @done { latest[room] = coats.max() else 0 }
+  latest
+}
 
 fn SmallJob.adjoins(self, a: Int, b: Int) -> Bool {
   (b == (a + 1) % 3 and @doors[a]) or (a == (b + 1) % 3 and @doors[b])
