@@ -1,7 +1,11 @@
 # Notes
 
 ## Open questions
-None.
+- What if the hours never let a coat be finished as its `pause` line asks, as with a 6h coat, `0m`
+  and no shift over 5h? For now the job is refused with exit code 1, naming the room and the coat.
+- Ranges that touch have no stop between them. But if they meet in an hour that the clocks skip or
+  repeat, plans already lose that hour, and the crew really does stop. For now that counts as a stop,
+  since rule 11 comes first.
 
 ## Rules that must always hold
 1. Nobody sands while that room, or one that adjoins it, has wet compound.
@@ -16,12 +20,19 @@ None.
 9. Nothing is planned before the start, and no done work is planned again.
 10. A job with no start time and no `done` or `left` line gets the plan that it got before those
     were added.
+11. A coat that the plan starts isn't left partway for longer than its `pause` line allows.
+12. A job with no `pause` line gets the plan that it got before those were added.
 
 ## Other rules
 - The search shortens the time until the crew's last minute of work. If a room ends with a coat, that
   coat may still be drying then.
-- A step may stop for a break or for the night, and the crew comes back to it before it does anything
-  else. The room counts as wet from the coat's first minute, and drying is counted from its last.
+- A step may stop for a break or for the night, unless a `pause` line forbids it, and the crew comes
+  back to it before it does anything else. The room counts as wet from the coat's first minute, and
+  drying is counted from its last.
+- A `pause` line limits each stop, and not their total. The crew never stops during a shift to keep
+  within it, and a coat waits however long it takes, even for a night when the clocks change.
+- A `pause` line's type is looked up at the end of the file. If a room has a mistake that's also
+  found then, the one on the earlier line is reported.
 - A room needn't end with sanding, and may be sanded between coats.
 - A `dry` line that no coat uses is accepted.
 - Moving between rooms takes no time, and a room's humidity is the same for the whole job.
