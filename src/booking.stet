@@ -1,5 +1,5 @@
 // Fits one step's labor into the crew's shifts.
-import ./units { Labor, Span, Time, are_in_order }
+import ./units { Labor, Minutes, Span, Time, are_in_order }
 
 // The time that one step takes. It has a stint for each shift that it's in.
 pub type Booking {
@@ -43,6 +43,32 @@ pub fn earliest_start(shifts: [Span], ready: Time) -> Time? {
   proved require are_in_order(shifts)
 
   max((try shifts.get(first_open_shift(shifts, ready))).start, ready)
+}
+
+// Returns the first working minute from `ready` on from which the labor can be finished with no
+// stop longer than `pause`, or none if the shifts run out.
+pub fn earliest_start_to_finish(
+  shifts: [Span],
+  ready: Time,
+  labor: Labor,
+  pause: Minutes,
+) -> Time? {
+  proved require are_in_order(shifts)
+
+  first = first_open_shift(shifts, ready)
+  var start = max((try shifts.get(first)).start, ready), left: Int = labor
+  for index in first..shifts.size {
+    shift = shifts[index]
+    if index > first and shift.start - shifts[index - 1].end > pause {
+      start = shift.start
+      left = labor
+    }
+
+    left -= shift.end - max(shift.start, start)
+    if left <= 0 { return start }
+  }
+
+  none
 }
 
 // Books the first working minutes from `ready` on, or returns none if the shifts run out.

@@ -28,3 +28,25 @@ test "a booking is the first working minutes, and there's none only if they run 
     }
   }
 }
+
+// Whether the first `labor` of these working minutes have no more than `pause` between any two.
+fn stops_briefly(minutes: [Int], labor: Int, pause: Int) -> Bool {
+  if minutes.size < labor { return false }
+  for at in 1..labor {
+    if minutes[at] - minutes[at - 1] - 1 > pause { return false }
+  }
+
+  true
+}
+
+test "work with a limit on its stops starts at the first minute from which it can keep to that" {
+  pause = each(0, 1, 2, 8, 9)
+  for ready in 0..45 {
+    open = minutes_of(shifts).filter(minute => minute >= ready)
+    for labor in 1..25 {
+      expect earliest_start_to_finish(shifts, ready, labor, pause) == open.first_where(start => {
+        stops_briefly(open.filter(minute => minute >= start), labor, pause)
+      })
+    }
+  }
+}

@@ -10,6 +10,8 @@ pub fn done_coat(dry_at: Time) -> Step { Step { ..coat(1, 1), state: :done(dry_a
 
 pub fn begun(step: Step) -> Step { Step { ..step, state: :begun } }
 
+pub fn with_pause(step: Step, pause: Minutes) -> Step { Step { ..step, pause } }
+
 pub fn job_of(rooms: [List<Step>], doors: [(Size, Size)] = []) -> Job {
   var job = Job.new(rooms.map(steps => Room { name: "room", steps }))
   for (a, b) in doors { job.adjoin(a, b) }

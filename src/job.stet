@@ -7,14 +7,20 @@ pub type Work = coat(name: Text, drying: Minutes) | sand
 // How far a step had got at the start. Sanding is dry as soon as it's done.
 pub type State = to_do | begun | done(dry_at: Time)
 
-// A begun step's labor is what it has left.
-pub data Step { work: Work, labor: Labor, state: State = :to_do }
+// A begun step's labor is what it has left. `pause` is how long its type of coat may be left
+// partway.
+pub data Step { work: Work, labor: Labor, state: State = :to_do, pause: Minutes? = none }
 
 pub fn Step.drying(self) -> Minutes {
   match @work {
     :coat(_, drying) => drying
     :sand => 0
   }
+}
+
+// Only a step that the plan starts is held to its pause.
+pub fn Step.longest_stop(self) -> Minutes? {
+  if @state is :to_do { @pause } else { none }
 }
 
 pub fn Step.is_begun_coat(self) -> Bool { @state is :begun and @work is :coat(_, _) }

@@ -105,8 +105,8 @@ pub fn Plan.is_complete(self) -> Bool {
   true
 }
 
-// Returns when the room's next step could start, if the crew worked at all hours. There's no such
-// time yet for sanding next to a begun coat.
+// Returns when the room's next step is free to start, which may be outside the hours. There's no
+// such time yet for sanding next to a begun coat, or for a coat that would have to stop too long.
 pub fn Plan.ready_at(self, room: Size) -> Time? {
   require @has_work_in(room)
   claim if result is some(ready) { ready >= @end and ready >= @progress[room].dry_at }
@@ -117,8 +117,9 @@ pub fn Plan.ready_at(self, room: Size) -> Time? {
     }
   }
 
+  step = @job.rooms[room].steps[@steps_done(room)]
   var ready = max(@end, @progress[room].dry_at)
-  if @job.rooms[room].steps[@steps_done(room)].work is :sand {
+  if step.work is :sand {
     for neighbor in @job.neighbors[room] {
       if not @begun.is_empty() and is_begun_coat(@job, neighbor, @steps_done(neighbor)) {
         return none
@@ -128,7 +129,8 @@ pub fn Plan.ready_at(self, room: Size) -> Time? {
     }
   }
 
-  ready
+  pause = step.longest_stop() else return ready
+  booking.earliest_start_to_finish(@shifts, ready, step.labor, pause)
 }
 
 // Returns the position in `begun` of the coat that the crew has to go back to, if it starts a step

@@ -1,5 +1,5 @@
 import ./job { Step }
-import ./helpers { begun, coat, done_coat, job_of, sand, short_days }
+import ./helpers { begun, coat, done_coat, job_of, sand, short_days, with_pause }
 
 // Returns when each task starts, if the rooms are taken in this order.
 fn starts(job: Job, order: [Size]) -> List<Int> {
@@ -66,4 +66,16 @@ test "the first begun coat that's ready comes before any other step" {
   job = job_of([[begun(sand(1))], [done_coat(1)] + coats, coats, coats])
   expect [0, 1, 2, 3].map(room => can_begin_in(job, room)) == [false, true, true, false]
   expect starts(job, [2, 1, 3, 0]) == [0, 1, 2, 3]
+}
+
+test "a coat waits for the morning, unless it ends in time or may be left for the night" {
+  expect starts(job_of([[sand(5), with_pause(coat(4, 0), 15)]]), [0, 0]) == [0, 24]
+  expect starts(job_of([[sand(5), with_pause(coat(4, 0), 16)]]), [0, 0]) == [0, 5]
+  expect starts(job_of([[sand(5), with_pause(coat(3, 0), 0)]]), [0, 0]) == [0, 5]
+}
+
+test "a coat that no day is long enough for isn't added, unless it's begun" {
+  long = with_pause(coat(9, 0), 15)
+  expect not can_begin_in(job_of([[long]]), 0)
+  expect starts(job_of([[begun(long)]]), [0]) == [0]
 }

@@ -1,5 +1,5 @@
 import ./job { Step }
-import ./helpers { begun, coat, done_coat, job_of, sand, short_days }
+import ./helpers { begun, coat, done_coat, job_of, sand, short_days, with_pause }
 
 type SmallLabor = Int where 1 <= it <= 10
 type SmallDrying = Int where 0 <= it <= 40
@@ -10,12 +10,16 @@ type SmallRoom = List<SmallStep> where 1 <= it.size <= 3
 type SmallTime = Int where -10 <= it <= 40
 type DoneCoats = List<SmallTime> where it.size <= 2
 
+// A night is 16 minutes long.
+type SmallPause = Int where 14 <= it <= 17
+
 // Three rooms in a ring, with or without each door.
 data SmallJob {
   rooms: [SmallRoom; 3],
   doors: [Bool; 3],
   done: [DoneCoats; 3] = [[], [], []],
-  is_begun: [Bool; 3] = [false; 3],  // for the first step that isn't done
+  is_begun: [Bool; 3] = [false; 3],               // for the first step that isn't done
+  pauses: [SmallPause?; 3] = [none, none, none],  // for each room's coats
 }
 
 fn SmallJob.job(self) -> Job {
@@ -29,7 +33,7 @@ fn SmallJob.job(self) -> Job {
 
 fn SmallJob.steps(self, room: Int) -> List<Step> {
   var left = @rooms[room].map(step => match step {
-    :coat(labor, drying) => coat(labor, drying)
+    :coat(labor, drying) => Step { ..coat(labor, drying), pause: @pauses[room] }
     :sand(labor) => sand(labor)
   })
 
@@ -40,6 +44,23 @@ fn SmallJob.steps(self, room: Int) -> List<Step> {
 // `next` counts each room's steps from the start on.
 fn SmallJob.has_begun_coat(self, room: Int, next: [Int; 3]) -> Bool {
   @is_begun[room] and next[room] == 0 and @rooms[room][0] is :coat(_, _)
+}
+
+fn SmallJob.must_end_by_night(self, room: Int, step: Int) -> Bool {
+  @rooms[room][step] is :coat(_, _)
+    and not (@is_begun[room] and step == 0)
+    and @pauses[room] is some(pause)
+    and pause < 16
+}
+
+fn SmallJob.has_a_plan(self) -> Bool {
+  for room, steps in @rooms {
+    for at, step in steps {
+      if step is :coat(labor, _) and labor > 8 and @must_end_by_night(room, at) { return false }
+    }
+  }
+
+  true
 }
 
 fn SmallJob.due_room(self, next: [Int; 3], wet_until: [Int; 3], minute: Int) -> Int? {
@@ -92,6 +113,8 @@ fn inspect(small: SmallJob, plan: Plan) {
     if worked[room] == needed {
       worked[room] = 0
       next[room] += 1
+    } else if minute % 24 == 7 {
+      expect not small.must_end_by_night(room, next[room])
     }
   }
 
@@ -101,12 +124,22 @@ fn inspect(small: SmallJob, plan: Plan) {
 test "the first plan passes inspection" (small: SmallJob) {
   job = small.job()
   shifts = short_days(50)
+  if not small.has_a_plan() {
+    expect first_plan(job, shifts) is none
+    return
+  }
+
   inspect(small, try first_plan(job, shifts))
 }
 
 test "the short plan passes inspection, and ends no later than the first" (small: SmallJob) {
   job = small.job()
   shifts = short_days(50)
+  if not small.has_a_plan() {
+    expect short_plan(job, shifts) is none
+    return
+  }
+
   plan = try short_plan(job, shifts)
   inspect(small, plan)
   expect plan.end <= (try first_plan(job, shifts)).end
@@ -140,7 +173,8 @@ fn earliest_end(small: SmallJob, next: [Int; 3], wet_until: [Int; 3], now: Int) 
         if due != room { is_allowed = false }
       }
 
-      if minute % 24 < 8 and not is_blocked { worked += 1 }
+      is_too_late = small.must_end_by_night(room, next[room]) and minute % 24 + labor - worked > 8
+      if minute % 24 < 8 and not is_blocked and not is_too_late { worked += 1 }
       minute += 1
     }
 
@@ -193,6 +227,31 @@ test "on 60 small jobs that are under way, the search finds the best plan for wh
     job = small.job()
     expect (try short_plan(job, shifts)).end == earliest_end(small, [0; 3], small.wet_until(), 0)
   }
+}
+
+test "on 60 small jobs with coats that can't be left overnight, the search finds the best plan" {
+  set_time_limit(120s)
+  var rng = random.new(9)
+  shifts = short_days(50)
+  for _ in 0..60 {
+    rooms = [two_coats(edit rng), two_coats(edit rng), two_coats(edit rng)]
+    var small = SmallJob { rooms, doors: [rng.chance(0.5), rng.chance(0.5), rng.chance(0.5)] }
+    for room in 0..3 {
+      if rng.chance(0.7) { small.pauses[room] = 15 }
+      if rng.chance(0.3) { small.done[room] = [rng.between(0, 30)] }
+      small.is_begun[room] = rng.chance(0.3)
+    }
+
+    job = small.job()
+    expect (try short_plan(job, shifts)).end == earliest_end(small, [0; 3], small.wet_until(), 0)
+  }
+}
+
+test "a begun coat doesn't wait behind a coat that's put off until morning" {
+  job = job_of([[sand(5), with_pause(coat(4, 0), 0)], [done_coat(6), begun(coat(1, 0))]])
+  shifts = short_days(9)
+  plan = try lay_out(job, shifts, [0, 0, 1])
+  expect plan.tasks.map(task => (task.room, task.time.start)) == [(0, 0), (1, 6), (0, 24)]
 }
 
 test "the crew may wait for a begun coat, if another step would hold that up for too long" {
