@@ -7,7 +7,7 @@ import zone { Zone }
 import ./calendar { Calendar, Hours, MinuteOfDay, Start, WallTime }
 import ./drying { Entry, Humidity }
 import ./job { Job, Room, Step, Work }
-import ./units { Labor, Time }
+import ./units { Labor, Minutes, Time }
 import ./values { Mistake, wall_time_text }
 
 pub data JobFile { job: Job, calendar: Calendar, start: Time }
@@ -20,6 +20,7 @@ data StepDraft { line: Int, coat: Text?, labor: Labor }
 
 data DoneLine { line: Int, at: WallTime }
 data LeftLine { line: Int, labor: Labor }
+data PauseLine { line: Int, name: Text, minutes: Minutes }
 
 data RoomDraft {
   line: Int,
@@ -37,6 +38,7 @@ data Draft {
   hours: List<Hours> = [],
   days_off: Set<Date> = Set(),
   drying: Map<Text, List<Entry>> = Map(),
+  pauses: Map<Text, PauseLine> = Map(),
   rooms: List<RoomDraft> = [],
   room_positions: Map<Text, Size> = Map(),
 }
@@ -48,7 +50,18 @@ pub fn parse(bytes: [u8], local: Zone) -> JobFile {
   }
 
   draft = read_lines(words_by_line(bytes), local)
-  JobFile { calendar: draft.calendar(), job: draft.job(local), start: draft.real_start(local) }
+  calendar = draft.calendar()
+  job = draft.job(local) catch bad {
+    if draft.unknown_pause() is some(other) and is_above(other, bad) { fail other }
+    fail bad
+  }
+
+  if draft.unknown_pause() is some(bad) { fail bad }
+  JobFile { calendar, job, start: draft.real_start(local) }
+}
+
+fn is_above(a: BadFile, b: BadFile) -> Bool {
+  a.line is some(first) and b.line is some(second) and first < second
 }
 
 fn words_by_line(bytes: [u8]) -> List<List<Str>> {
@@ -107,6 +120,7 @@ fn Draft.read_line(edit self, line: Int, words: [Str], local: Zone) {
     "hours" => @read_hours(rest)
     "off" => @read_days_off(rest)
     "dry" => @read_drying(rest)
+    "pause" => @read_pause(line, rest)
     "room" => @read_room(line, rest.join(" "))
     "humidity" => @room().read_humidity(rest)
     "adjoins" => @room().read_adjoins(line, rest.join(" "))
@@ -115,8 +129,8 @@ fn Draft.read_line(edit self, line: Int, words: [Str], local: Zone) {
     "done" => @room().read_done(line, rest, @start, local)
     "left" => @room().read_left(line, rest)
     else => fail mistake(
-      "\"{keyword}\" isn't one of start, hours, off, dry, room, humidity, adjoins, coat, sand, "
-        + "done or left"
+      "\"{keyword}\" isn't one of start, hours, off, dry, pause, room, humidity, adjoins, coat, "
+        + "sand, done or left"
     )
   }
 }
@@ -232,6 +246,19 @@ fn Draft.read_drying(edit self, words: [Str]) {
   }
 }
 
+fn Draft.read_pause(edit self, line: Int, words: [Str]) {
+  if words.size < 2 { fail mistake("write this as: pause skim 30m") }
+  last = words.size - 1
+  name = words[..last].join(" ")
+  minutes = values.minutes(words[last])
+  key = unicode.name_key(name)
+  if @pauses.get(key) is some(earlier) {
+    fail mistake("\"{name}\" already has a pause, on line {earlier.line}")
+  }
+
+  @pauses[key] = PauseLine { line, name, minutes }
+}
+
 fn Draft.read_room(edit self, line: Int, name: Str) {
   key = unicode.name_key(name)
   if key.is_empty() { fail mistake("write this as: room Kitchen") }
@@ -328,6 +355,19 @@ fn missing(keyword: Str) -> BadFile {
 
 fn too_late() -> BadFile { BadFile { line: none, message: units.too_late } }
 
+fn no_dry_line(line: Int, name: Str) -> BadFile {
+  BadFile { line, message: "there's no dry line for \"{name}\"" }
+}
+
+// Finds the first pause line whose type of coat isn't in the table.
+fn Draft.unknown_pause(self) -> BadFile? {
+  for key, pause in @pauses {
+    if not @drying.has(key) { return no_dry_line(pause.line, pause.name) }
+  }
+
+  none
+}
+
 fn Draft.calendar(self) -> Calendar {
   first_day = @start?.date else fail missing("start")
   if @hours.is_empty() { fail missing("hours") }
@@ -399,13 +439,12 @@ fn Draft.finished_step(self, step: StepDraft, humidity: Humidity) -> Step {
   claim if succeeds { result.labor == step.labor and result.state is :to_do }
 
   name = step.coat else return Step { work: :sand, labor: step.labor }
-  entries = @drying.get(unicode.name_key(name))
-    else fail BadFile { line: step.line, message: "there's no dry line for \"{name}\"" }
-
+  key = unicode.name_key(name)
+  entries = @drying.get(key) else fail no_dry_line(step.line, name)
   minutes = drying.drying_time(entries, humidity) else {
     message = "the table for \"{name}\" doesn't reach {humidity}%. Add a time for that or above"
     fail BadFile { line: step.line, message }
   }
 
-  Step { work: :coat(name, minutes), labor: step.labor }
+  Step { work: :coat(name, minutes), labor: step.labor, pause: @pauses.get(key)?.minutes }
 }

@@ -16,6 +16,7 @@ const whole = header + """
     adjoins  main   HALL
     coat tape 2h
     coat Hot mud 1h
+    Pause hot  MUD 5m
     sand 30m
   Room Main hall
     coat tape 45m
@@ -32,7 +33,7 @@ test "a file becomes a job and a calendar" {
       name: "Bedroom #2",
       steps: [
         Step { work: :coat("tape", 18 * 60), labor: 120 },
-        Step { work: :coat("Hot mud", 90), labor: 60 },
+        Step { work: :coat("Hot mud", 90), labor: 60, pause: 5 },
         Step { work: :sand, labor: 30 },
       ],
     },
@@ -304,9 +305,31 @@ test "a mistake in a left line is reported with its line" {
     == `9: an earlier step of "A", on line 6, isn't done`
 }
 
+test "a pause line applies to its type in every room, wherever it is" {
+  var lines = "{taped}left 5m\ncoat fill 1h\nsand 1h\nroom B\nhumidity 9%\ncoat TAPE 1h".lines()
+  lines.insert(each(0..=lines.size), "pause Tape 0m\npause unused 1h")
+  job = parse_in_utc("{header}{lines.join("\n")}\ndry fill 60% 1h\ndry unused 60% 1h").job
+  expect job.rooms.map(room => room.steps.map(step => step.pause)) == [[0, none, none], [0]]
+}
+
+test "a mistake in a pause line is reported with its line" {
+  expect problem(each("pause", "pause 30m", "pause tape")) == "4: write this as: pause skim 30m"
+  expect problem("pause tape {each("30", "-5m", "1d", "soon")}")
+    .starts_with("4: expected a length of time")
+  expect problem("pause tape 30m\npause TAPE 30m") == `5: "TAPE" already has a pause, on line 4`
+  expect problem("{taped}pause fill 1h\npause cap 1h") == `7: there's no dry line for "fill"`
+}
+
+test "of a pause line with no dry line and a room's mistake, the earlier is reported" {
+  expect problem("pause cap 1h\n{taped}{each("coat cap 1h", "adjoins B", "room B")}")
+    == `4: there's no dry line for "cap"`
+  expect problem("{taped}coat cap 1h\npause cap 1h") == `7: there's no dry line for "cap"`
+  expect problem("{taped}adjoins B\npause cap 1h") == `7: there's no room named "B"`
+}
+
 test "the message for an unknown keyword lists them all" {
   expect problem("paint")
-    == `4: "paint" isn't one of start, hours, off, dry, room, humidity, `
+    == `4: "paint" isn't one of start, hours, off, dry, pause, room, humidity, `
       + "adjoins, coat, sand, done or left"
 }
 

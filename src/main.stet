@@ -17,12 +17,15 @@ import ./units
 //   hours mon-fri 07:00-12:00 12:30-15:30
 //   off 2027-01-18
 //   dry tape 40% 12h, 60% 18h, 80% 36h
+//   pause tape 30m
 //
 //   room Kitchen
 //     humidity 55%
 //     adjoins Hall, Dining room
 //     coat tape 1h30m
 //     sand 45m
+//
+// A pause line says how long a type of coat may be left partway, as for lunch or for the night.
 //
 // To plan again from partway through, give the start a time, as in "start 2027-01-12 10:00". Then
 // write "done 2027-01-11 11:00" under each finished step, and "left 30m" under a begun one.

@@ -464,3 +464,199 @@ test "a step can't be done while the one before it is only begun" with scenarios
       == refusal(1, `line 10: an earlier step of "Den", on line 7, isn't done`)
   })
 }
+
+test "a coat that can't be finished today waits for the next working day" with scenarios {
+  job = """
+    start 2027-01-15 14:00
+    hours mon-fri 07:00-12:00 12:30-15:30
+    off 2027-01-18
+    dry skim 60% 4h
+    pause skim 30m
+    room Den
+    humidity 50%
+    coat skim 2h
+    sand 1h
+    """
+
+  expected = """
+    Fri 2027-01-15
+      14:00-15:30  1h30m  (wait)
+
+    Tue 2027-01-19
+      07:00-09:00     2h  Den     skim  dries 4h, until Tue 2027-01-19 13:00
+      09:00-12:00     3h  (wait)
+      12:30-13:00    30m  (wait)
+      13:00-14:00     1h  Den     sand
+
+    Work ends Tue 2027-01-19 14:00, after 3h of labor and 5h of waiting.
+
+    """
+  with_tool(() => {
+    expect run_command("-", input: job) == CommandResult { stdout: expected }
+  })
+}
+
+test "a coat may stop for exactly as long as its pause line says" with scenarios {
+  job = """
+    start 2027-01-11 11:00
+    hours mon-fri 07:00-12:00 12:30-15:30
+    dry skim 60% 4h
+    pause skim 30m
+    room Den
+    humidity 50%
+    coat skim 4h
+    """
+
+  expected = """
+    Mon 2027-01-11
+      11:00-12:00  1h  Den  skim (1 of 2)
+      12:30-15:30  3h  Den  skim (2 of 2)  dries 4h, until Mon 2027-01-11 19:30
+
+    Work ends Mon 2027-01-11 15:30, after 4h of labor and 0m of waiting.
+
+    """
+  with_tool(() => {
+    expect run_command("-", input: job) == CommandResult { stdout: expected }
+  })
+}
+
+test "a coat waits for the end of a lunch that's a minute too long, and other types don't"
+    with scenarios {
+  job = """
+    start 2027-01-11 11:00
+    hours mon-fri 07:00-12:00 12:30-15:30
+    dry hot mud 60% 30m
+    dry tape 60% 18h
+    room Den
+    humidity 50%
+    coat hot mud 90m
+    coat tape 2h
+    Pause Hot  Mud 29m
+    """
+
+  expected = """
+    Mon 2027-01-11
+      11:00-12:00     1h  (wait)
+      12:30-14:00  1h30m  Den     hot mud        dries 30m, until Mon 2027-01-11 14:30
+      14:00-14:30    30m  (wait)
+      14:30-15:30     1h  Den     tape (1 of 2)
+
+    Tue 2027-01-12
+      07:00-08:00     1h  Den     tape (2 of 2)  dries 18h, until Wed 2027-01-13 02:00
+
+    Work ends Tue 2027-01-12 08:00, after 3h30m of labor and 1h30m of waiting.
+
+    """
+  with_tool(() => {
+    expect run_command("-", input: job) == CommandResult { stdout: expected }
+  })
+}
+
+test "a coat that's put off isn't wet, so the crew may sand next door" with scenarios {
+  job = """
+    start 2027-01-11 14:00
+    hours mon-fri 07:00-12:00 12:30-15:30
+    dry skim 60% 1h
+    pause skim 1h
+    room Den
+    humidity 50%
+    adjoins Hall
+    coat skim 2h
+    sand 30m
+    room Hall
+    humidity 50%
+    sand 1h
+    """
+
+  expected = """
+    Mon 2027-01-11
+      14:00-15:00   1h  Hall    sand
+      15:00-15:30  30m  (wait)
+
+    Tue 2027-01-12
+      07:00-09:00   2h  Den     skim  dries 1h, until Tue 2027-01-12 10:00
+      09:00-10:00   1h  (wait)
+      10:00-10:30  30m  Den     sand
+
+    Work ends Tue 2027-01-12 10:30, after 3h30m of labor and 1h30m of waiting.
+
+    """
+  with_tool(() => {
+    expect run_command("-", input: job) == CommandResult { stdout: expected }
+  })
+}
+
+test "ranges that touch at midnight have no stop between them" with scenarios {
+  job = """
+    start 2027-01-12 04:00
+    hours mon-fri 22:00-24:00
+    hours tue-sat 00:00-06:00
+    dry skim 60% 4h
+    pause skim 0m
+    room Shop
+    humidity 50%
+    coat skim 3h
+    """
+
+  expected = """
+    Tue 2027-01-12
+      04:00-06:00  2h  (wait)
+      22:00-24:00  2h  Shop    skim (1 of 2)
+
+    Wed 2027-01-13
+      00:00-01:00  1h  Shop    skim (2 of 2)  dries 4h, until Wed 2027-01-13 05:00
+
+    Work ends Wed 2027-01-13 01:00, after 3h of labor and 2h of waiting.
+
+    """
+  with_tool(() => {
+    expect run_command("-", input: job) == CommandResult { stdout: expected }
+  })
+}
+
+test "a begun coat may still stop for the night, but the next coat may not" with scenarios {
+  job = """
+    start 2027-01-11 15:00
+    hours mon-fri 07:00-12:00 12:30-15:30
+    dry skim 60% 3h
+    pause skim 0m
+    room Den
+    humidity 50%
+    coat skim 2h
+    left 1h
+    coat skim 2h
+    """
+
+  expected = """
+    Mon 2027-01-11
+      15:00-15:30    30m  Den     skim (1 of 2)
+
+    Tue 2027-01-12
+      07:00-07:30    30m  Den     skim (2 of 2)  dries 3h, until Tue 2027-01-12 10:30
+      07:30-12:00  4h30m  (wait)
+      12:30-14:30     2h  Den     skim           dries 3h, until Tue 2027-01-12 17:30
+
+    Work ends Tue 2027-01-12 14:30, after 3h of labor and 4h30m of waiting.
+
+    """
+  with_tool(() => {
+    expect run_command("-", input: job) == CommandResult { stdout: expected }
+  })
+}
+
+test "a mistake in a pause line gets no plan" with scenarios {
+  top = "start 2027-01-11\nhours mon-fri 07:00-12:00 12:30-15:30"
+  (dry, room) = ("dry skim 60% 4h", "room Den\nhumidity 50%\ncoat skim 2h\n")
+  with_tool(() => {
+    expect run_command("-", input: "{top}\n{dry}\npause skin 30m\n{room}")
+      == refusal(1, `line 4: there's no dry line for "skin"`)
+    expect run_command("-", input: "{top}\npause skim 30m\n{dry}\npause SKIM 30m\n{room}")
+      == refusal(1, `line 5: "SKIM" already has a pause, on line 3`)
+  })
+}
+
+test "the help lists the pause line" with scenarios {
+  with_tool(() => {
+    expect run_command("--help").stdout.contains("pause tape 30m")
+  })
+}
