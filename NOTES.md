@@ -31,6 +31,8 @@
   drying is counted from its last.
 - A `pause` line limits each stop, and not their total. The crew never stops during a shift to keep
   within it, and a coat waits however long it takes, even for a night when the clocks change.
+- A coat that can't keep to its `pause` line in the 400 years after the start and the last day off is
+  refused, since the calendar then repeats.
 - A `pause` line's type is looked up at the end of the file. If a room has a mistake that's also
   found then, the one on the earlier line is reported.
 - A room needn't end with sanding, and may be sanded between coats.

@@ -22,6 +22,15 @@ pub fn Calendar.is_working_day(self, date: Date) -> Bool {
   not @days_off.has(date) and @hours.any(hours => hours.weekday == weekday_of(date))
 }
 
+// Dates, weekdays and so the yearly changes of the clocks all repeat after 400 years.
+const days_per_cycle = 146_097
+
+// Whether all that comes after the first `days` days is a repeat of some of them.
+pub fn Calendar.repeats_after(self, days: Size) -> Bool {
+  last_off = max(@days_off.keys().max() else @first_day, @first_day)
+  days > last_off.day_number() - @first_day.day_number() + days_per_cycle
+}
+
 // What the clock on the wall shows at a real second. Both count from the start of 1970.
 pub spec fn wall_second(local: Zone, second: Int) -> Int {
   if Moment.checked_from_seconds(second) is some(moment) {

@@ -122,3 +122,11 @@ test "the shifts are all of the hours, less an hour at most around a change of t
     }
   }
 }
+
+test "a calendar repeats 400 years after its first day or its last day off" {
+  (early, first_day, late) =
+    (try Date.of(2026, 1, 1), try Date.of(2027, 1, 1), try Date.of(2028, 1, 1))
+  (off, days) = each((early, 146_097), (late, 146_097 + 365))
+  calendar = Calendar { first_day, hours: [], days_off: Set.of([off, early]) }
+  expect not calendar.repeats_after(days) and calendar.repeats_after(days + 1)
+}

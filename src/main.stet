@@ -6,8 +6,9 @@ import zone { Zone }
 import ./booking
 import ./job_file { JobFile }
 import ./report
-import ./search
+import ./search { StuckCoat }
 import ./units
+import ./values { Mistake, minutes_text }
 
 // Plans one drywall crew's taping, coating and sanding, day by day.
 //
@@ -36,8 +37,8 @@ data Options {
 Options is cli.Cli { file as "FILE" }
 
 // Nobody knows how many days a job takes until it's planned, so this tries ever more of them.
-// Returns none if the calendar ends first.
-fn daily_plan(file: JobFile, local: Zone) -> Text? {
+// Fails if the calendar ends first, or if more days can't help a coat keep to its pause line.
+fn daily_plan(file: JobFile, local: Zone) -> Text {
   claim before report.text(plan, shown_in) {
     identical(plan.job, file.job) and identical(shown_in, local)
   }
@@ -58,10 +59,10 @@ fn daily_plan(file: JobFile, local: Zone) -> Text? {
     identical(job, file.job) and start == file.start and identical(shown_in, local)
   }
 
-  claim if result is some(text) {
+  claim if succeeds {
     any report.still_wet(_, _, _) returned wet {
-      (file.job.is_done() and text.bytes == wet.bytes + report.no_work.bytes)
-        or any report.text(_, _) returned written { text.bytes == wet.bytes + written.bytes }
+      (file.job.is_done() and result.bytes == wet.bytes + report.no_work.bytes)
+        or any report.text(_, _) returned written { result.bytes == wet.bytes + written.bytes }
     }
   }
 
@@ -71,13 +72,23 @@ fn daily_plan(file: JobFile, local: Zone) -> Text? {
   var days: Size = 32
   loop {
     shifts = booking.working_time(file.calendar.shifts(local, days), file.start, units.last_minute)
-    if search.short_plan(file.job, shifts) is some(plan) {
+    if search.stuck_coat(file.job, shifts) is some(coat) {
+      if file.calendar.repeats_after(days) { fail never_fits(coat) }
+    } else if search.short_plan(file.job, shifts) is some(plan) {
       return still_wet + report.text(plan, local)
     }
 
-    if file.calendar.first_day.plus_days(days) is none { return none }
+    if file.calendar.first_day.plus_days(days) is none { fail Mistake { message: units.too_late } }
     days *= 2
   }
+}
+
+fn never_fits(coat: StuckCoat) -> Mistake {
+  message =
+    "\"{coat.name}\" takes {minutes_text(coat.labor)} in \"{coat.room}\", and the hours never "
+      + "allow that without a stop of more than {minutes_text(coat.pause)}. "
+      + "Change the hours or its pause line"
+  Mistake { message }
 }
 
 fn complain(exit_code: u8, message: Str) -> u8 {
@@ -97,7 +108,7 @@ fn main() -> u8 {
   }
 
   claim before io.write_stdout(printed) {
-    any daily_plan(_, _) returned plan { plan is some(whole) and printed == whole.bytes }
+    any daily_plan(_, _) returned plan { printed == plan.bytes }
   }
 
   claim io.write_stdout.calls.size <= 1
@@ -114,7 +125,7 @@ fn main() -> u8 {
     return complain(1, "{place}{bad.message}")
   }
 
-  text = daily_plan(file, local) else return complain(1, units.too_late)
+  text = daily_plan(file, local) catch mistake { return complain(1, mistake.message) }
   io.write_stdout(text) catch e { return complain(3, "the plan wasn't fully written: {e}") }
   0
 }

@@ -655,6 +655,51 @@ test "a mistake in a pause line gets no plan" with scenarios {
   })
 }
 
+// Plans a coat that may not stop at all.
+fn run_skim(start: Str, hours: Str, steps: Str, rule: Str = "UTC0") -> CommandResult {
+  rest = "dry skim 60% 4h\npause skim 0m\nroom Den\nhumidity 50%\n{steps}"
+  run_command("TZ={rule} -", input: "start {start}\nhours {hours}\n{rest}")
+}
+
+test "a coat that the hours never let the crew finish gets no plan" with scenarios {
+  set_time_limit(120s)
+  message = `"skim" takes 5h01m in "Den", and the hours never allow that without a stop of `
+    + "more than 0m. Change the hours or its pause line"
+  with_tool(() => {
+    expect run_skim("2027-01-11", "mon 07:00-12:00 12:30-15:30", "coat skim 5h\ncoat skim 5h1m")
+      == refusal(1, message)
+    expect run_skim("9999-12-24 11:00", "mon-sun 07:00-12:00", "coat skim 2h")
+      == refusal(1, "the job runs to the end of the year 9999")
+  })
+}
+
+test "a coat that's done or begun needn't fit between two stops" with scenarios {
+  steps = "coat skim 9h\ndone 2027-01-08 12:00\ncoat skim 9h\nleft 6h"
+  with_tool(() => {
+    expect run_skim("2027-01-11", "mon-fri 07:00-12:00", steps).stdout
+      .ends_with("Work ends Tue 2027-01-12 08:00, after 6h of labor and 0m of waiting.\n")
+  })
+}
+
+test "a coat waits for the only night of the year that's long enough" with scenarios {
+  with_tool(() => {
+    expect run_skim(
+      "2027-01-11",
+      "sun 00:00-04:00",
+      "coat skim 5h",
+      "EST5EDT,M3.2.0,M11.1.0",
+    ).stdout.contains("Sun 2027-11-07\n  00:00-04:00  5h  Den     skim")
+  })
+}
+
+test "an hour that's lost between two ranges when the clocks change is a stop" with scenarios {
+  hours = "sun 00:00-01:30 01:30-04:00"
+  with_tool(() => {
+    expect run_skim("2027-11-07", hours, "coat skim 2h", "EST5EDT,M3.2.0,M11.1.0").stdout
+      .contains("01:30 (2nd)-03:30     2h  Den     skim")
+  })
+}
+
 test "the help lists the pause line" with scenarios {
   with_tool(() => {
     expect run_command("--help").stdout.contains("pause tape 30m")

@@ -4,7 +4,7 @@ import ./booking
 import ./job { Job }
 import ./plan { Plan }
 import ./rules
-import ./units { Span, Time, are_in_order }
+import ./units { Labor, Minutes, Span, Time, are_in_order }
 
 // The search counts its work and has a fixed seed, so a job gets the same plan on any machine.
 // This is about how many steps it may lay out, which takes a second or two.
@@ -29,6 +29,28 @@ pub fn short_plan(job: Job, shifts: [Span]) -> Plan? {
   for _ in 0..rounds { best = anneal(best, tries, edit rng) }
 
   fill_waits(best)
+}
+
+pub data StuckCoat { room: Text, name: Text, labor: Labor, pause: Minutes }
+
+// Finds a coat that the shifts have time for, but only with a longer stop than it may have. No
+// order of the rooms would help that.
+pub fn stuck_coat(job: Job, shifts: [Span]) -> StuckCoat? {
+  proved require are_in_order(shifts)
+
+  start = (try shifts.first()).start
+  for room in job.rooms {
+    for step in room.steps {
+      if step.work is :coat(name, _)
+          and step.longest_stop() is some(pause)
+          and booking.earliest_start_to_finish(shifts, start, step.labor, pause) is none
+          and booking.book(shifts, start, step.labor) is not none {
+        return StuckCoat { room: room.name, name, labor: step.labor, pause }
+      }
+    }
+  }
+
+  none
 }
 
 // Plans as a foreman would by eye. Whenever the crew is free, it goes to the room that's ready and
