@@ -42,6 +42,7 @@ def make_job(rng, count, week, change):
             coat: {at: rng.randrange(longest) for at in rng.sample([30, 40, 60, 75], 2) + [80]}
             for coat, longest in [("tape", 2400), ("fill", 4000), ("hot mud", 90)]
         },
+        "pauses": {},
         "rooms": [
             {
                 "humidity": rng.choice([10, 40, 41, 59, 60, 75, 80]),
@@ -72,6 +73,18 @@ def put_under_way(rng, job):
             room["left"] = rng.choice([None, None, 1, 30, 700])
 
 
+def limit_pauses(rng, job):
+    """Gives two types of coat a pause that's at or just under one of the weeks' breaks."""
+    for coat in rng.sample(list(job["table"]), 2):
+        job["pauses"][coat] = rng.choice([0, 0, 29, 30, 179, 180, 929, 930, 960])
+    # Every week has a shift of three hours, and ten hours of work with no break over sixteen.
+    for room in job["rooms"]:
+        room["steps"] = [
+            (work, min(labor, 175) if job["pauses"].get(work, 960) < 960 else labor)
+            for work, labor in room["steps"]
+        ]
+
+
 def job_file(job):
     lines = [f"start {job['start']} {job['start time'] or ''}", "off " + " ".join(job["off"])]
     lines += [f"hours {day} {' '.join(ranges)}" for day, ranges in job["hours"].items()]
@@ -86,6 +99,7 @@ def job_file(job):
                 lines.append("done {} {}".format(*room["done"][at]))
             elif at == len(room["done"]) and room["left"]:
                 lines.append(f"left {room['left']}m")
+    lines += [f"pause {coat} {minutes}m" for coat, minutes in job["pauses"].items()]
     return "\n".join(lines)
 
 
@@ -205,6 +219,26 @@ def inspect_still_wet(job, blocks):
     return blocks[1:]
 
 
+def can_finish(rows, start, labor, pause):
+    """Whether labor from `start` on, in the hours of these rows, has no stop over `pause`."""
+    stopped = start
+    for begins, ends, _ in rows:
+        if labor > 0 and ends > start:
+            if begins - stopped > pause:
+                return False
+            labor -= ends - max(begins, start)
+            stopped = ends
+    return labor <= 0
+
+
+def inspect_pause(waits, parts, dry_at, labor, pause):
+    """Checks that a step keeps to its pause, and couldn't have if it had started in a wait."""
+    assert all(b[0] - a[1] <= pause for a, b in zip(parts, parts[1:])), parts
+    for begins, ends, _ in waits:
+        if dry_at < ends:
+            assert not can_finish(waits + parts, max(begins, dry_at), labor, pause), parts
+
+
 def inspect_work(job, rows):
     rooms = job["rooms"]
     near = [{number, *room["adjoins"]} for number, room in enumerate(rooms)]
@@ -218,11 +252,13 @@ def inspect_work(job, rows):
         number for number, room in enumerate(rooms)
         if room["left"] and room["steps"][done[number]][0] != "sand"
     ]
+    waits = []
     rows = iter(rows)
     for row in rows:
         begins, ends, activity = row
         if activity == ["(wait)"]:
             assert all(ends <= wet_until[other] for other in begun), row
+            waits.append(row)
             continue
 
         number = int(activity[0][1:])
@@ -232,6 +268,7 @@ def inspect_work(job, rows):
 
         work, _ = rooms[number]["steps"][done[number]]
         labor = labor_left(rooms[number], done[number])
+        is_begun = done[number] == len(rooms[number]["done"]) and rooms[number]["left"]
         done[number] += 1
         must_be_dry = near[number] if work == "sand" else [number]
         assert all(wet_until[other] <= begins and other not in begun for other in must_be_dry), row
@@ -245,6 +282,10 @@ def inspect_work(job, rows):
             label = work if len(parts) == 1 else f"{work} ({part} of {len(parts)})"
             has_note = work != "sand" and part == len(parts)
             assert activity[:2] == [f"R{number}", label] and len(activity) == 2 + has_note, parts
+
+        pause = float("inf") if is_begun else job["pauses"].get(work, float("inf"))
+        inspect_pause(waits, parts, max(wet_until[other] for other in must_be_dry), labor, pause)
+        waits = []
 
         if work != "sand":
             drying = drying_time(job["table"][work], rooms[number]["humidity"])
@@ -274,7 +315,7 @@ def run(job, stdout=subprocess.PIPE):
     )
 
 
-def inspect(seed, count, week, zone, change, is_under_way):
+def inspect(seed, count, week, zone, change, is_under_way, has_pauses=False):
     print(f"seed {seed}: {count} rooms in {zone}", flush=True)
     os.environ["TZ"] = zone
     time.tzset()
@@ -282,6 +323,8 @@ def inspect(seed, count, week, zone, change, is_under_way):
     job = make_job(rng, count, week, change)
     if is_under_way:
         put_under_way(rng, job)
+    if has_pauses:
+        limit_pauses(rng, job)
     result = run(job)
     assert (result.returncode, result.stderr) == (0, ""), result
     *days, summary = inspect_still_wet(job, result.stdout.split("\n\n"))
@@ -299,6 +342,7 @@ cases += [(count, WEEKS[0], *ZONES[0]) for count in [12, 40, 2000]]
 for seed, case in enumerate(cases):
     inspect(seed, *case, is_under_way=False)
     inspect(len(cases) + seed, *case, is_under_way=True)
+    inspect(2 * len(cases) + seed, *case, is_under_way=seed % 2 == 1, has_pauses=True)
 
 # A plan that's cut short mustn't look like a success.
 with open("/dev/full", "w") as full:
