@@ -22,6 +22,44 @@ spec fn minutes_from(shifts: [Span], ready: Int) -> Int {
   shifts.sum(shift => max(0, shift.end - max(shift.start, ready)))
 }
 
+proof fn later_starts_have_less(shifts: [Span]) {
+  claim every early: Int {
+    every late: Int {
+      if early <= late { minutes_from(shifts, late) <= minutes_from(shifts, early) }
+    }
+  }
+}
+
+proof fn more_shifts_have_more(shifts: [Span], count: Int, time: Int) {
+  require 0 <= count <= shifts.size
+  claim minutes_from(shifts[..count], time) <= minutes_from(shifts, time)
+  claim every at in count..shifts.size {
+    minutes_from(shifts[..count], time) <= minutes_from(shifts[..at], time)
+  }
+}
+
+proof fn none_left(shifts: [Span], time: Int) {
+  require every shift in shifts { shift.end <= time }
+  claim minutes_from(shifts, time) == 0
+}
+
+spec fn is_working(shifts: [Span], minute: Int) -> Bool {
+  any shift in shifts { shift.start <= minute < shift.end }
+}
+
+pub spec fn has_no_stop_over(stints: [Span], pause: Int) -> Bool {
+  every at in 1..stints.size { stints[at].start - stints[at - 1].end <= pause }
+}
+
+// Whether the shifts have enough time from `start` on, before any break that's longer than `pause`.
+pub spec fn can_finish(shifts: [Span], start: Int, labor: Int, pause: Int) -> Bool {
+  minutes_from(shifts, start) >= labor and every at in 1..shifts.size {
+    if start < shifts[at - 1].end and shifts[at].start - shifts[at - 1].end > pause {
+      minutes_from(shifts[..at], start) >= labor
+    }
+  }
+}
+
 // Whether one of the stints takes all that the shift has between two times.
 spec fn is_filled(shift: Span, from: Int, to: Int, stints: [Span]) -> Bool {
   start = max(shift.start, from)
@@ -54,17 +92,46 @@ pub fn earliest_start_to_finish(
   pause: Minutes,
 ) -> Time? {
   proved require are_in_order(shifts)
+  claim if result is some(start) { ready <= start and can_finish(shifts, start, labor, pause) }
 
+  // The work isn't put off for nothing.
+  claim every minute: Int {
+    if ready <= minute and is_working(shifts, minute) and can_finish(shifts, minute, labor, pause) {
+      result is some(start) and start <= minute
+    }
+  }
+
+  proof later_starts_have_less(shifts)
   first = first_open_shift(shifts, ready)
   var start = max((try shifts.get(first)).start, ready), left: Int = labor
   for index in first..shifts.size {
+    invariant ready <= start and left > 0
+    invariant if index == first {
+      start == max(shifts[first].start, ready)
+    } else {
+      start < shifts[index - 1].end
+    }
+
+    invariant minutes_from(shifts[..index], start) + left == labor
+    invariant every at in 1..index {
+      shifts[at - 1].end <= start or shifts[at].start - shifts[at - 1].end <= pause
+    }
+
+    invariant every minute in ready..start {
+      not (is_working(shifts, minute) and can_finish(shifts, minute, labor, pause))
+    }
+
     shift = shifts[index]
     if index > first and shift.start - shifts[index - 1].end > pause {
+      proof later_starts_have_less(shifts[..index])
+      proof none_left(shifts[..index], shift.start)
       start = shift.start
       left = labor
     }
 
     left -= shift.end - max(shift.start, start)
+    prove minutes_from(shifts[..index + 1], start) + left == labor
+    proof more_shifts_have_more(shifts, index + 1, start)
     if left <= 0 { return start }
   }
 
@@ -86,6 +153,12 @@ pub fn book(shifts: [Span], ready: Time, labor: Labor) -> Booking? {
     every shift in shifts { is_filled(shift, ready, booking.end, booking.stints) }
   }
 
+  claim every pause: Int {
+    if result is some(booking) and can_finish(shifts, ready, labor, pause) {
+      has_no_stop_over(booking.stints, pause)
+    }
+  }
+
   first = try earliest_start(shifts, ready)
   var stints = List<Span>(), now = first, left: Int = labor
   for index in first_open_shift(shifts, ready)..shifts.size {
@@ -103,6 +176,12 @@ pub fn book(shifts: [Span], ready: Time, labor: Labor) -> Booking? {
       now == first and index == first_open_shift(shifts, ready)
     } else {
       stints[0].start == first
+    }
+
+    invariant stints.size == 0
+      or (index > 0 and stints[stints.size - 1].end == shifts[index - 1].end)
+    invariant every pause: Int {
+      if can_finish(shifts, ready, labor, pause) { has_no_stop_over(stints, pause) }
     }
 
     shift = shifts[index]

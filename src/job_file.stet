@@ -87,6 +87,7 @@ fn read_lines(lines: [List<Str>], local: Zone) -> Draft {
     invariant draft.has_only_humidities_of(lines[..index])
     invariant draft.has_only_hours_of(lines[..index])
     invariant draft.has_only_entries_of(lines[..index])
+    invariant draft.has_only_pauses_of(lines[..index])
 
     draft.read_line(index + 1, words, local) catch mistake {
       fail BadFile { line: index + 1, message: mistake.message }
@@ -106,6 +107,7 @@ fn Draft.read_line(edit self, line: Int, words: [Str], local: Zone) {
   claim if succeeds { @adds_only_humidity_of(old self, words) }
   claim if succeeds { @adds_only_hours_of(old self, words) }
   claim if succeeds { @adds_only_entries_of(old self, words) }
+  claim if succeeds { @adds_only_pause_of(old self, words) }
   claim if succeeds {
     @rooms.size == old @rooms.size + Int(begins_with(words, "room"))
   }
@@ -435,7 +437,10 @@ fn Draft.step_at_start(self, room: RoomDraft, at: Int, take step: Step, local: Z
 }
 
 fn Draft.finished_step(self, step: StepDraft, humidity: Humidity) -> Step {
-  claim if succeeds { @gives_work(step, humidity, result.work) }
+  claim if succeeds {
+    @gives_work(step, humidity, result.work) and @gives_pause(step, result)
+  }
+
   claim if succeeds { result.labor == step.labor and result.state is :to_do }
 
   name = step.coat else return Step { work: :sand, labor: step.labor }

@@ -74,6 +74,15 @@ spec fn says_entry(words: [Str], key: Str, entry: Entry) -> Bool {
     and row.entries.has(entry)
 }
 
+// These words come after the keyword, as in: hot mud 30m
+spec fn says_pause(words: [Str], key: Str, pause: PauseLine) -> Bool {
+  words.size >= 2
+    and pause.name == words[..words.size - 1].join(" ")
+    and unicode.name_key(pause.name) == key
+    and values.minutes(words[words.size - 1]) returns minutes
+    and pause.minutes == minutes
+}
+
 spec fn RoomDraft.has_door(self, name: [u8]) -> Bool {
   any door in @adjoins { door.1.bytes == name }
 }
@@ -125,6 +134,8 @@ spec fn Draft.has_line(self, line: Int, words: [Str], room: Int) -> Bool {
     every word in words[1..] { values.date(word) returns date and @days_off.has(date) }
   } else if begins_with(words, "dry") {
     @has_drying_line(words[1..])
+  } else if begins_with(words, "pause") {
+    any key, pause in @pauses { says_pause(words[1..], key, pause) }
   } else {
     true
   }
@@ -202,6 +213,14 @@ spec fn Draft.has_only_entries_of(self, lines: [List<Str>]) -> Bool {
   }
 }
 
+spec fn Draft.has_only_pauses_of(self, lines: [List<Str>]) -> Bool {
+  every key, pause in @pauses {
+    any words in lines {
+      begins_with(words, "pause") and says_pause(words[1..], key, pause)
+    }
+  }
+}
+
 spec fn Draft.is_record_of(self, lines: [List<Str>]) -> Bool {
   @has_lines(lines)
     and @has_only_steps_of(lines)
@@ -209,6 +228,7 @@ spec fn Draft.is_record_of(self, lines: [List<Str>]) -> Bool {
     and @has_only_humidities_of(lines)
     and @has_only_hours_of(lines)
     and @has_only_entries_of(lines)
+    and @has_only_pauses_of(lines)
 }
 
 // The next few say what reading one line may do. To begin with, it loses nothing.
@@ -218,6 +238,7 @@ spec fn Draft.keeps(self, earlier: Draft) -> Bool {
     and (every key, entries in earlier.drying {
       every entry in entries { @has_entry(key, entry) }
     })
+    and (every key, pause in earlier.pauses { @pauses.get(key) == pause })
     and earlier.rooms.size <= @rooms.size
     and every at in 0..earlier.rooms.size { @rooms[at].keeps(earlier.rooms[at]) }
 }
@@ -284,6 +305,12 @@ spec fn Draft.adds_only_entries_of(self, earlier: Draft, words: [Str]) -> Bool {
   }
 }
 
+spec fn Draft.adds_only_pause_of(self, earlier: Draft, words: [Str]) -> Bool {
+  every key, pause in @pauses {
+    earlier.pauses.has(key) or (begins_with(words, "pause") and says_pause(words[1..], key, pause))
+  }
+}
+
 // The rest say what a draft gives. This is the work that was written, in a room of this humidity.
 spec fn Draft.gives_work(self, written: StepDraft, humidity: Humidity, work: Work) -> Bool {
   match work {
@@ -293,6 +320,14 @@ spec fn Draft.gives_work(self, written: StepDraft, humidity: Humidity, work: Wor
         and @drying.get(unicode.name_key(name)) is some(entries)
         and drying.is_drying_time(entries, humidity, minutes)
     }
+  }
+}
+
+spec fn Draft.gives_pause(self, written: StepDraft, step: Step) -> Bool {
+  if written.coat is some(name) and @pauses.get(unicode.name_key(name)) is some(pause) {
+    step.pause == pause.minutes
+  } else {
+    step.pause is none
   }
 }
 
@@ -315,6 +350,7 @@ spec fn Draft.gives_room(self, written: RoomDraft, room: Room, local: Zone) -> B
     and written.humidity is some(humidity)
     and every at in 0..room.steps.size {
       @gives_work(written.steps[at], humidity, room.steps[at].work)
+        and @gives_pause(written.steps[at], room.steps[at])
         and written.gives_labor_and_state(at, room.steps[at], local)
     }
 }

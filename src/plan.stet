@@ -21,6 +21,7 @@ pub type Plan {
   claim rules.one_task_at_a_time(@tasks)
   claim rules.only_in_working_hours(@shifts, @tasks)
   claim rules.tasks_get_their_labor(@job, @tasks)
+  claim rules.no_coat_left_too_long(@job, @tasks)
   claim rules.no_step_twice(@tasks)
   claim rules.no_done_step_planned(@job, @tasks)
   claim rules.no_harm_to_done_coats(@job, @tasks)
@@ -115,6 +116,11 @@ pub fn Plan.ready_at(self, room: Size) -> Time? {
       ready >= @progress[neighbor].dry_at
         and not is_begun_coat(@job, neighbor, @steps_done(neighbor))
     }
+  }
+
+  claim if result is some(ready) {
+    next = @job.rooms[room].steps[@steps_done(room)]
+    if next.longest_stop() is some(pause) { booking.can_finish(@shifts, ready, next.labor, pause) }
   }
 
   step = @job.rooms[room].steps[@steps_done(room)]

@@ -1,5 +1,5 @@
 // What a plan has to be, in the words of the spec. Only claims use these rules.
-import ./booking { Booking, is_in_a_shift, minutes_in }
+import ./booking { Booking, has_no_stop_over, is_in_a_shift, minutes_in }
 import ./job { Job, Room }
 import ./units { Span }
 
@@ -67,6 +67,18 @@ pub spec fn tasks_get_their_labor(job: Job, tasks: [Task]) -> Bool {
   every task in tasks {
     is_of_job(job, task)
       and minutes_in(task.time.stints) == job.rooms[task.room].steps[task.step].labor
+  }
+}
+
+// The harm: a coat's edge dries while it's left partway, and the join shows.
+pub spec fn no_coat_left_too_long(job: Job, tasks: [Task]) -> Bool {
+  every task in tasks {
+    if is_of_job(job, task)
+        and not is_begun_coat(job, task.room, task.step)
+        and job.rooms[task.room].steps[task.step].work is not :sand
+        and job.rooms[task.room].steps[task.step].pause is some(pause) {
+      has_no_stop_over(task.time.stints, pause)
+    }
   }
 }
 
