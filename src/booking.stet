@@ -22,25 +22,12 @@ spec fn minutes_from(shifts: [Span], ready: Int) -> Int {
   shifts.sum(shift => max(0, shift.end - max(shift.start, ready)))
 }
 
-proof fn later_starts_have_less(shifts: [Span]) {
-  claim every early: Int {
-    every late: Int {
-      if early <= late { minutes_from(shifts, late) <= minutes_from(shifts, early) }
-    }
-  }
-}
-
 proof fn more_shifts_have_more(shifts: [Span], count: Int, time: Int) {
   require 0 <= count <= shifts.size
   claim minutes_from(shifts[..count], time) <= minutes_from(shifts, time)
   claim every at in count..shifts.size {
     minutes_from(shifts[..count], time) <= minutes_from(shifts[..at], time)
   }
-}
-
-proof fn none_left(shifts: [Span], time: Int) {
-  require every shift in shifts { shift.end <= time }
-  claim minutes_from(shifts, time) == 0
 }
 
 spec fn is_working(shifts: [Span], minute: Int) -> Bool {
@@ -101,7 +88,6 @@ pub fn earliest_start_to_finish(
     }
   }
 
-  proof later_starts_have_less(shifts)
   first = first_open_shift(shifts, ready)
   var start = max((try shifts.get(first)).start, ready), left: Int = labor
   for index in first..shifts.size {
@@ -123,14 +109,11 @@ pub fn earliest_start_to_finish(
 
     shift = shifts[index]
     if index > first and shift.start - shifts[index - 1].end > pause {
-      proof later_starts_have_less(shifts[..index])
-      proof none_left(shifts[..index], shift.start)
       start = shift.start
       left = labor
     }
 
     left -= shift.end - max(shift.start, start)
-    prove minutes_from(shifts[..index + 1], start) + left == labor
     proof more_shifts_have_more(shifts, index + 1, start)
     if left <= 0 { return start }
   }

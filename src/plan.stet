@@ -126,7 +126,9 @@ pub fn Plan.ready_at(self, room: Size) -> Time? {
   step = @job.rooms[room].steps[@steps_done(room)]
   var ready = max(@end, @progress[room].dry_at)
   if step.work is :sand {
-    for neighbor in @job.neighbors[room] {
+    for at, neighbor in @job.neighbors[room] {
+      invariant every seen in @job.neighbors[room][..at] { ready >= @progress[seen].dry_at }
+
       if not @begun.is_empty() and is_begun_coat(@job, neighbor, @steps_done(neighbor)) {
         return none
       }
