@@ -108,7 +108,7 @@ pub fn Plan.is_complete(self) -> Bool {
 
 // Returns when the room's next step is free to start, which may be outside the hours. There's no
 // such time yet for sanding next to a begun coat, or for a coat that would have to stop too long.
-pub fn Plan.ready_at(self, room: Size) -> Time? {
+pub inline fn Plan.ready_at(self, room: Size) -> Time? {
   require @has_work_in(room)
   claim if result is some(ready) { ready >= @end and ready >= @progress[room].dry_at }
   claim if result is some(ready) and @job.rooms[room].steps[@steps_done(room)].work is :sand {

@@ -85,7 +85,7 @@ fn openings(plan: Plan) -> List<Opening> {
   found
 }
 
-fn start_in(plan: Plan, room: Size) -> Time? {
+inline fn start_in(plan: Plan, room: Size) -> Time? {
   booking.earliest_start(plan.shifts, try plan.ready_at(room))
 }
 
