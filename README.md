@@ -73,6 +73,7 @@ Work ends Thu 2027-01-14 07:30, after 14h15m of labor and 10h15m of waiting.
 | `hours mon-fri 07:00-12:00 12:30-15:30` | Working hours, on a 24-hour clock. Add lines for other days, such as `hours sat 08:00-12:00`. |
 | `off 2027-01-18 2027-02-15` | Days off, if there are any. |
 | `dry tape 40% 12h, 60% 18h` | How long a type of coat takes to dry at each humidity. You choose the names. |
+| `pause skim 30m` | How long a type of coat may be left partway, in any room. Without one, there's no limit. |
 | `room Dining room` | Begins a room. The six lines below describe the latest one. |
 | `humidity 55%` | Its expected humidity, as a whole percentage. |
 | `adjoins Hall, Kitchen` | Rooms that its dust reaches. Saying so in either room is enough. |
@@ -101,6 +102,20 @@ twice is printed as `01:30 (1st)` or `01:30 (2nd)`.
 
 The file may be `-`, for standard input. The exit code is 1 for a mistake in the job, 2 for a wrong
 command, an unreadable file or an unknown time zone, and 3 if the plan couldn't be written.
+
+## Not leaving a coat half done
+
+With `pause skim 30m`, a skim coat may stop for a half-hour lunch, but not for the night. The line
+may come anywhere in the file, once for each type that has a `dry` line.
+
+- A stop is counted in real minutes, and may be exactly as long as the line says. `0m` allows none.
+  Ranges of hours that touch have no stop between them, even at midnight, unless they meet in an hour
+  that the clocks skip or repeat.
+- The coat starts at the first working minute from which it can be finished that way. Until then the
+  crew does other work or waits, and the coat isn't wet.
+- Sanding, other types of coat and a coat with a `left` line stop and go on as usual.
+- If the hours never let a coat be finished that way, the job is refused, with the room's name and
+  the coat's.
 
 ## Planning again from partway through
 
@@ -172,7 +187,8 @@ warning, and the plan takes it to be dry twelve hours before it is.
 
 The program makes a first plan, and then tries other orders for up to a couple of seconds. The
 result is short, but may not be the shortest. If each room adjoins a few others, a job of 2,000
-rooms takes up to ten seconds, and one of 10,000 about a minute.
+rooms takes up to ten seconds, and one of 10,000 about a minute. With a `pause` line for every type
+of coat, it may take twice as long.
 
 ## What's proved, and what's only tested
 
@@ -185,6 +201,7 @@ that prints a plan. That a good file gets a plan, with no crash, is only tested.
   that line's time, and a begun step has that line's labor in place of its own.
 - Each coat's drying time is the table's for its own type and its own room's humidity, by the rule
   above. The table has one entry for each of a `dry` line's pieces between commas, and no others.
+- Each coat has the limit of the `pause` line for its type, and no limit if there's no such line.
 - Every name in an `adjoins` line makes the two rooms adjoin, both ways.
 - The plan's start is the `start` line's date and time. The calendar has every day off, and no hours
   that the file doesn't give.
@@ -202,6 +219,7 @@ words.
 - No step starts until the room's earlier coats have had their full drying time.
 - Both of those hold for coats that are done or begun, as well as for planned ones.
 - Once a begun coat's room is dry, no step starts ahead of it but a begun coat earlier in the file.
+- A coat that the plan starts never stops for longer than its `pause` line allows.
 - The crew does one thing at a time.
 - Every second of work is within the hours on the wall clock, and not on a day off, whatever the
   clocks do. The shifts come in order, don't overlap, and have no time before the start.
@@ -211,6 +229,10 @@ words.
 These take the time zone's offsets on trust. It's only tested that the zone is the one that `TZ`
 names, and that the plan isn't held up for nothing, by hours that are left out or by rooms that
 don't really adjoin. So is that the crew doesn't wait while a begun coat is ready.
+
+The function that finds when a coat with a `pause` line can start is proved to pass over no working
+minute that would do (src/booking.stet). That the plan starts the coat on that minute is only tested,
+and so is refusing a coat that never fits.
 
 **The rows are the plan** (src/timetable.stet, src/report.stet and src/main.stet).
 - Each stretch of planned work has one row, in order of time, and there's no other work. Waits fill
@@ -223,9 +245,10 @@ don't really adjoin. So is that the crew doesn't wait while a begun coat is read
 These stop at the wording: a row's times, length, names and drying note, the day headings and the
 summary's totals are only tested. So are the `Still wet` lines, and which coats get one.
 
-**The tests.** test/inspect.py runs the built program on 342 made-up jobs of up to 2,000 rooms, with
+**The tests.** test/inspect.py runs the built program on 513 made-up jobs of up to 2,000 rooms, with
 tables that rise and fall, four kinds of week, and seven changes of the clocks. Half of them are
-under way, with steps that are done or begun. It checks every printed column and total against the
-job, with none of the program's code. Other tests read back generated job files, and compare
-generated calendars with the wall clock. How short a plan is isn't proved: on 120 small jobs, half
-of them under way, tests compare it with the best of all possible orders.
+under way, with steps that are done or begun, and a third have `pause` lines. It checks every printed
+column and total against the job, with none of the program's code. Other tests read back generated
+job files, and compare generated calendars with the wall clock. How short a plan is isn't proved: on
+180 small jobs, some under way and some with pauses, tests compare it with the best of all possible
+orders.
