@@ -208,11 +208,13 @@ that prints a plan. That a good file gets a plan, with no crash, is only tested.
 - No range of an `hours` line starts or ends with a one-digit hour from 1 to 5, and each one ends by
   the time that those to its right start.
 
-Splitting the file into lines and words is only tested. So is reading a single value: `1h30m`,
-`55%`, a date, a time, a range of days or times, or the name and numbers on a `dry` line. So is
-which moment a `start` or `done` time means in the time zone. So are the other refusals, such as of
-two rooms with one name or a `done` time after the start, and which mistake is reported, in what
-words.
+These are only tested:
+- Splitting the file into lines and words, and which spellings count as the same name.
+- Reading a single value: `1h30m`, `55%`, a date, a time, a range of days or times, or the name and
+  numbers on a `dry` line.
+- Which moment a `start` or `done` time means in the time zone.
+- The other refusals, such as of two rooms with one name or a `done` time after the start, and which
+  mistake is reported, in what words.
 
 **The plan keeps the rules** (src/rules.stet and src/calendar.stet).
 - Nobody sands while that room or an adjoining one has wet compound.
@@ -226,13 +228,14 @@ words.
 - No done step is planned. Every other is planned exactly once, in its room's order, with exactly the
   labor that it has left.
 
-These take the time zone's offsets on trust. It's only tested that the zone is the one that `TZ`
-names, and that the plan isn't held up for nothing, by hours that are left out or by rooms that
-don't really adjoin. So is that the crew doesn't wait while a begun coat is ready.
-
-The function that finds when a coat with a `pause` line can start is proved to pass over no working
-minute that would do (src/booking.stet). That the plan starts the coat on that minute is only tested,
-and so is refusing a coat that never fits.
+The proofs take the time zone's offsets on trust. These are only tested:
+- The zone is the one that `TZ` names.
+- The shifts have all of your hours. Where the clocks change, a shift may in fact lose time.
+- The crew doesn't wait for a room that doesn't really adjoin, or while a begun coat is ready.
+- When the crew turns to a coat with a `pause` line, it starts on the first minute from which it can
+  keep to that line. Finding that minute in the shifts is proved (src/booking.stet), but not that the
+  plan uses it.
+- A coat that never fits is refused.
 
 **The rows are the plan** (src/timetable.stet, src/report.stet and src/main.stet).
 - Each stretch of planned work has one row, in order of time, and there's no other work. Waits fill
@@ -242,8 +245,8 @@ and so is refusing a coat that never fits.
 - After planning, the exit code is 0 only if all of it was written. That lining up the columns gives
   one line for each row is checked on every run.
 
-These stop at the wording: a row's times, length, names and drying note, the day headings and the
-summary's totals are only tested. So are the `Still wet` lines, and which coats get one.
+What each printed line says is only tested: a row's times, length, names and drying note, the day
+headings and the summary's totals. So are the `Still wet` lines, and which coats get one.
 
 **The tests.** test/inspect.py runs the built program on 513 made-up jobs of up to 2,000 rooms, with
 tables that rise and fall, four kinds of week, and seven changes of the clocks. Half of them are
