@@ -72,3 +72,55 @@ could hurt. All exit 0 with no warning.
 
 One small thing: a control character in a name is replaced in the rows, but printed as it is in a
 `Still wet` line.
+
+## 2027-01-06, a second look, at 852dc43
+
+No new bug. The code hasn't changed since the review above, so its bug is still open.
+
+### For the owner to decide
+
+None of these breaks a written rule, but each could hurt, and all exit 0 with no warning. They use
+`hours mon-fri 07:00-12:00 12:30-15:30`, `dry tape 60% 18h`, `dry skim 60% 6h` and rooms at 60%. The
+start is 2027-01-11 unless another is given.
+
+1. **Two slips get sanding beside a wet coat.** The Den has `coat tape 1h`. In both, the Hall is
+   sanded at 08:00, just as the Den's tape is finished.
+   - `room Hall adjoins Den`, on one line, is a room of that name that adjoins nothing. Should a name
+     with the word `adjoins` be refused?
+   - `coat sand 1h` in the Hall gets `there's no dry line for "sand"`. If the foreman follows that and
+     adds `dry sand 100% 0m`, the row says `sand`, but it's planned as a coat. Should that name be
+     refused?
+2. **A begun coat may be left for two more days, to save five minutes.** Start at `2027-01-12 07:00`,
+   with `pause skim 0m`. The Den's tape is `done 2027-01-11 13:05`, and its skim has `left 30m`. The
+   Hall has `coat tape 16h`. The Den is dry at 07:05, but the crew starts the Hall at 07:00, and
+   gets back to the skim on Thursday. NOTES.md allows this.
+3. **Last year's date is accepted,** which is an easy slip in January. With a start on 2027-01-12, a
+   tape coat that's `done 2026-01-11 15:00` is sanded at 07:00, two hours before it's really dry.
+   And `off 2026-01-11` leaves the crew working on the day that was meant.
+4. **With `pause` lines, a plan may be a tenth longer than one made by hand.** Give each room
+   `coat tape 3h` and `coat skim 5h`, with a pause of `0m` for both. Taping two rooms on the first
+   day, and then skimming each morning and taping each afternoon, ends 10 rooms on 25 January and
+   100 on 31 May. The program ends them on 26 January and 14 June. README.md says that a plan may not
+   be the shortest.
+
+### What I tried
+
+- 5,404 one-room jobs, in 599 named zones, with odd hours and a done coat, around each change of the
+  clocks in 2011, 2027, 2028, 2038 and 2100. By Python's zoneinfo, every row was within the hours, and
+  every drying time was right. Only `TZ=localtime` got no plan, and it was refused with a message.
+- 1,000 houses of 2 to 12 rooms, with and without pauses. No wait could have held a later step with
+  the other rows left alone. I then wrote each plan back as `done` and `left` lines, up to a random
+  row, and planned again. None ended later.
+- 1,000 more jobs under way, of 3 to 30 rooms and two thirds with pauses, through test/inspect.py's
+  checks.
+- 120 jobs with no start time and no `done`, `left` or `pause` line: the same output as the build at
+  0e0d32b, as rule 10 asks.
+- 30,000 damaged files, with lines lost, moved or repeated, and odd or extreme values. Each got a plan
+  or a one-line refusal, and none panicked. Also each deletion of one character from a file.
+- Names that look like notes, lengths or `(wait)`, both ways of writing an accent, UTF-16, and the
+  year 0000.
+- Speed without `pause` lines. Of 200 jobs of 2,000 rooms, in six layouts and half under way, the
+  slowest took 4 s. 10,000 rooms took up to 25 s, around one hall, in flats or all begun. 500 rooms
+  that all adjoin took 1 s, and one room of 4,000 steps took 2 s.
+- Speed with them. 100 rooms whose skim fits only on Saturdays took 2 s. A coat that never fits was
+  refused within 2 s, after 2,000 good rooms or with a day off in 9999.
