@@ -705,3 +705,55 @@ test "the help lists the pause line" with scenarios {
     expect run_command("--help").stdout.contains("pause tape 30m")
   })
 }
+
+const usual_top = "start 2027-01-11\nhours mon-fri 07:00-12:00 12:30-15:30"
+
+// These lines begin on line 4.
+fn run_with_tape(lines: Str) -> CommandResult {
+  run_command("-", input: "{usual_top}\ndry tape 60% 18h\n{lines}\n")
+}
+
+const taped_den = "room Den\nhumidity 60%\ncoat tape 1h"
+
+test "a door that's written in a room's name gets no plan" with scenarios {
+  (message, sanded) = (`put "adjoins" on a line of its own`, "humidity 60%\nsand 1h")
+  with_tool(() => {
+    expect run_with_tape("{taped_den}\nroom Hall adjoins Den\n{sanded}")
+      == refusal(1, "line 7: {message}")
+    expect run_with_tape("room Hall (Adjoins Den, Bath)\n{sanded}\n{taped_den}")
+      == refusal(1, "line 4: {message}")
+  })
+}
+
+test "sanding that's written as a coat gets no plan" with scenarios {
+  message = "sanding isn't a coat. Write it under its room as: sand 45m"
+  hall = "room Hall\nadjoins Den\nhumidity 60%\ncoat sand 1h"
+  with_tool(() => {
+    expect run_with_tape("dry sand 100% 0m\n{taped_den}\n{hall}") == refusal(1, "line 4: {message}")
+    expect run_with_tape("{taped_den}\ncoat Sanding 1h") == refusal(1, "line 7: {message}")
+  })
+}
+
+test "a sand finish is a coat, and an adjoining bath is a room" with scenarios {
+  job = """
+    dry sand finish 60% 2h
+    pause sand finish 0m
+    room Adjoining bath
+      humidity 60%
+      coat sand finish 1h
+      sand 30m
+    """
+
+  expected = """
+    Mon 2027-01-11
+      07:00-08:00   1h  Adjoining bath  sand finish  dries 2h, until Mon 2027-01-11 10:00
+      08:00-10:00   2h  (wait)
+      10:00-10:30  30m  Adjoining bath  sand
+
+    Work ends Mon 2027-01-11 10:30, after 1h30m of labor and 2h of waiting.
+
+    """
+  with_tool(() => {
+    expect run_command("-", input: "{usual_top}\n{job}") == CommandResult { stdout: expected }
+  })
+}
