@@ -49,6 +49,10 @@ pub fn parse(bytes: [u8], local: Zone) -> JobFile {
       and any draft: Draft { draft.is_record_of(lines) and draft.gives(result, local) }
   }
 
+  claim if succeeds {
+    words_by_line(bytes) returns lines and every words in lines { not hides_dust(words) }
+  }
+
   draft = read_lines(words_by_line(bytes), local)
   calendar = draft.calendar()
   job = draft.job(local) catch bad {
@@ -78,6 +82,9 @@ fn is_other_line_break(char: Char) -> Bool {
 
 fn read_lines(lines: [List<Str>], local: Zone) -> Draft {
   claim if succeeds { result.is_record_of(lines) and result.knows_positions() }
+  claim if succeeds {
+    every words in lines { not hides_dust(words) }
+  }
 
   var draft = Draft {}
   for index, words in lines {
@@ -100,6 +107,7 @@ fn read_lines(lines: [List<Str>], local: Zone) -> Draft {
 fn mistake(message: Str) -> Mistake { Mistake { message } }
 
 fn Draft.read_line(edit self, line: Int, words: [Str], local: Zone) {
+  claim if succeeds { not hides_dust(words) }
   claim if succeeds { @keeps(old self) }
   claim if succeeds { @has_line(line, words, @rooms.size - 1) }
   claim if succeeds { @adds_only_step_of(old self, line, words) }

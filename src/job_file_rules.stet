@@ -67,6 +67,21 @@ spec fn ends_by_start_of(left: Str, right: Str) -> Bool {
     and earlier.1 <= later.0
 }
 
+spec fn is_named_sanding(name: Str) -> Bool {
+  unicode.name_key(name) == "sand" or unicode.name_key(name) == "sanding"
+}
+
+// The harm: the foreman wrote a door or a sanding, and the plan takes it for a mere name.
+spec fn hides_dust(words: [Str]) -> Bool {
+  if begins_with(words, "room") {
+    unicode.name_key(words[1..].join(" ")).contains("adjoins")
+  } else if begins_with(words, "coat") or begins_with(words, "pause") {
+    words.size >= 2 and is_named_sanding(words[1..words.size - 1].join(" "))
+  } else {
+    begins_with(words, "dry") and drying_line(words[1..]) returns row and is_named_sanding(row.name)
+  }
+}
+
 spec fn says_entry(words: [Str], key: Str, entry: Entry) -> Bool {
   begins_with(words, "dry")
     and drying_line(words[1..]) returns row
