@@ -19,9 +19,12 @@
    there or next door, until it's finished and has had its full drying time.
 9. Nothing is planned before the start, and no done work is planned again.
 10. A job with no start time and no `done` or `left` line gets the plan that it got before those
-    were added.
+    were added, unless rule 13 refuses it.
 11. A coat that the plan starts isn't left partway for longer than its `pause` line allows.
-12. A job with no `pause` line gets the plan that it got before those were added.
+12. A job with no `pause` line gets the plan that it got before those were added, unless rule 13
+    refuses it.
+13. A job never gets a plan if a room's name contains `adjoins`, or if a `coat`, `dry` or `pause`
+    line's type is `sand` or `sanding`.
 
 ## Other rules
 - The search shortens the time until the crew's last minute of work. If a room ends with a coat, that
@@ -46,6 +49,7 @@
 - Lengths of time are whole minutes, written with h and m. Labor is at least a minute.
 - Only a file's first mistake is reported, and then no plan is printed. Overlapping hours, a repeated
   room or table entry, and a room with no steps or that adjoins itself are mistakes.
+- A line whose type of coat is `sand` or `sanding` is reported for any other mistake in it first.
 - An `hours` line is judged from left to right.
 - Within a range, a doubtful start is reported first, then a doubtful end, a time that can't be read,
   an end that isn't after the start, an overlap, and last its order. `1:60` isn't a time at all.

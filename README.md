@@ -83,6 +83,11 @@ Work ends Thu 2027-01-14 07:30, after 14h15m of labor and 10h15m of waiting.
 | `left 30m` | The step above is begun, and needs this much more labor. |
 | `# a note` | A comment, on a line of its own. |
 
+Two slips would get sanding beside a wet coat, so they're refused: a room's name that contains
+`adjoins`, and a type of coat that's just `sand` or `sanding`. **Any other type is a coat,** such as
+`sand finish`. So `coat final sanding 1h` may be planned beside wet compound, with no warning. Always
+write sanding as `sand 1h`.
+
 A time from `1:00` to `5:59` could be morning or afternoon, so it's refused: write `01:00` or `13:00`.
 No rule can tell what every foreman meant, and any other time is read on the 24-hour clock. So an
 evening crew's `6:00-9:00` is planned for the morning, with no warning. Write `18:00-21:00`.
@@ -203,6 +208,7 @@ that prints a plan. That a good file gets a plan, with no crash, is only tested.
   above. The table has one entry for each of a `dry` line's pieces between commas, and no others.
 - Each coat has the limit of the `pause` line for its type, and no limit if there's no such line.
 - Every name in an `adjoins` line makes the two rooms adjoin, both ways.
+- No room's name contains `adjoins`, and no `coat`, `dry` or `pause` line's type is `sand` or `sanding`.
 - The plan's start is the `start` line's date and time. The calendar has every day off, and no hours
   that the file doesn't give.
 - No range of an `hours` line starts or ends with a one-digit hour from 1 to 5, and each one ends by

@@ -254,6 +254,15 @@ fn Draft.read_drying(edit self, words: [Str]) {
 
     entries.push(entry)
   }
+
+  check_not_sanding(row.name)
+}
+
+// As a coat, sanding would be planned beside wet compound.
+fn check_not_sanding(coat: Str) {
+  if unicode.name_key(coat) is "sand" | "sanding" {
+    fail mistake("sanding isn't a coat. Write it under its room as: sand 45m")
+  }
 }
 
 fn Draft.read_pause(edit self, line: Int, words: [Str]) {
@@ -261,6 +270,7 @@ fn Draft.read_pause(edit self, line: Int, words: [Str]) {
   last = words.size - 1
   name = words[..last].join(" ")
   minutes = values.minutes(words[last])
+  check_not_sanding(name)
   key = unicode.name_key(name)
   if @pauses.get(key) is some(earlier) {
     fail mistake("\"{name}\" already has a pause, on line {earlier.line}")
@@ -272,6 +282,7 @@ fn Draft.read_pause(edit self, line: Int, words: [Str]) {
 fn Draft.read_room(edit self, line: Int, name: Str) {
   key = unicode.name_key(name)
   if key.is_empty() { fail mistake("write this as: room Kitchen") }
+  if key.contains("adjoins") { fail mistake("put \"adjoins\" on a line of its own") }
   if name.has(',') { fail mistake("a room's name can't have a comma") }
   if @room_positions.has(key) { fail mistake("there's already a room named \"{name}\"") }
   @room_positions[key] = @rooms.size
@@ -305,7 +316,10 @@ fn RoomDraft.read_adjoins(edit self, line: Int, names: Str) {
 fn RoomDraft.read_coat(edit self, line: Int, words: [Str]) {
   if words.size < 2 { fail mistake("write this as: coat tape 1h30m") }
   last = words.size - 1
-  @steps.push(StepDraft { line, coat: words[..last].join(" "), labor: values.labor(words[last]) })
+  name = words[..last].join(" ")
+  labor = values.labor(words[last])
+  check_not_sanding(name)
+  @steps.push(StepDraft { line, coat: name, labor })
 }
 
 fn RoomDraft.read_sand(edit self, line: Int, words: [Str]) {

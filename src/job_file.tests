@@ -243,6 +243,26 @@ test "a mistake in a room is reported with its line" {
 
 const taped = "room A\nhumidity 60%\ncoat tape 1h\n"
 
+test "adjoins in a room's name is reported as the line is read, wherever and however it's written" {
+  name = "{each("", "Hall", "Hall, ")}{each("adjoins", "ADJOINS")}{each("", ":Den", " A, B")}"
+  expect problem("{taped}adjoins B\nroom {name}\npaint") == `8: put "adjoins" on a line of its own`
+}
+
+test "sanding as a type of coat is reported as the line is read, however it's written" {
+  name = each("sand", "SAND", "Sanding", "\u{a0}sanding ")
+  line = each("coat {name} 1h", "dry {name} 60% 1h, 100% 0m", "pause {name} 0m")
+  expect problem("{taped}adjoins B\n{line}\npaint")
+    == "8: sanding isn't a coat. Write it under its room as: sand 45m"
+}
+
+test "a line's other mistakes come before its type being sanding" {
+  expect problem(taped + each("coat sand 0m", "dry sand 60% soon", "pause sand soon"))
+    .starts_with("7: expected")
+  expect problem(taped + each("coat sand", "dry sand", "pause sand"))
+    .starts_with("7: write this as")
+  expect problem("coat sand 1h") == "4: this line has to come after a room line"
+}
+
 test "a done coat dries from its time, even if other lines come between or it came too soon" {
   lines = "adjoins B\nDONE 2027-01-10 6:00\nsand 1h\ndone 2027-01-10 06:00\nsand 2h\n"
   file = parse_in_utc(header + taped + lines + "room B\nhumidity 40%\nsand 1h")
