@@ -757,3 +757,37 @@ test "a sand finish is a coat, and an adjoining bath is a room" with scenarios {
     expect run_command("-", input: "{usual_top}\n{job}") == CommandResult { stdout: expected }
   })
 }
+
+fn run_still_wet(room: Str, coat: Str) -> CommandResult {
+  steps = "coat {coat} 2h\ndone 2027-01-11 15:00\ncoat {coat} 1h"
+  run_from("2027-01-12", "dry {coat} 60% 18h\nroom {room}\nhumidity 60%\n{steps}")
+}
+
+test "an escape or a bell in a name doesn't reach the terminal" with scenarios {
+  expected = """
+    Still wet: D\u{fffd}[2Jen ta\u{fffd}pe, until Tue 2027-01-12 09:00
+
+    Tue 2027-01-12
+      07:00-09:00  2h  (wait)
+      09:00-10:00  1h  D\u{fffd}[2Jen  ta\u{fffd}pe  dries 18h, until Wed 2027-01-13 04:00
+
+    Work ends Tue 2027-01-12 10:00, after 1h of labor and 2h of waiting.
+
+    """
+  with_tool(() => {
+    expect run_still_wet("D\u{1b}[2Jen", "ta\u{7}pe") == CommandResult { stdout: expected }
+  })
+}
+
+test "a name is the same in a Still wet line as in a row, and is safe in a message" with scenarios {
+  odd = each("\u{0}", "\u{1b}", "\u{7f}", "\u{9b}", "\u{61c}", "\u{200e}", "\u{202e}", "\u{2066}")
+  with_tool(() => {
+    lines = run_still_wet("D{odd}en", "m{odd}ud").stdout.lines().map(line => "{line}")
+    row = lines[4].words().list()
+    expect lines[0].starts_with("Still wet: {row[2]} {row[3]}, until")
+    expect not lines.any(line => line.contains(odd))
+
+    refused = run_with_tape("room D{odd}en")
+    expect refused.exit_code == 1 and not refused.stderr.contains(odd)
+  })
+}
