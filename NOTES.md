@@ -46,6 +46,8 @@
 - A line ends at any of Unicode's line breaks: LF, CR LF, CR, VT, FF, NEL, U+2028 or U+2029.
 - Keywords and names ignore case and extra spaces, and a no-break space is a space. A room's or a
   coat's name can't have a comma.
+- Wherever a plan prints a name, a control character in it is shown as U+FFFD, and an invisible mark
+  of direction is left out.
 - Lengths of time are whole minutes, written with h and m. Labor is at least a minute.
 - Only a file's first mistake is reported, and then no plan is printed. Overlapping hours, a repeated
   room or table entry, and a room with no steps or that adjoins itself are mistakes.

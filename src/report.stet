@@ -18,16 +18,17 @@ spec fn listing(headings: [Text], lines: [Str], count: Int) -> [u8] {
 
 // Lists the done coats that dry after the start, and then a blank line if there are any.
 pub fn still_wet(job: Job, start: Time, local: Zone) -> Text {
-  var out = ""
+  var lines = List<List<Text>>()
   for room in job.rooms {
     for step in room.steps {
       if step.work is :coat(name, _) and step.state is :done(dry_at) and dry_at > start {
-        out.add("Still wet: {room.name} {name}, until {time_text(dry_at, local)}\n")
+        lines.push(["Still wet: {room.name} {name}, until {time_text(dry_at, local)}"])
       }
     }
   }
 
-  if out.is_empty() { out } else { out + "\n" }
+  // As a table of one column, these have their names made safe to print just as the rows do.
+  if lines.is_empty() { "" } else { unicode.format_table(lines, []) + "\n" }
 }
 
 pub const no_work = "No work is left.\n"
