@@ -681,14 +681,47 @@ test "a coat that's done or begun needn't fit between two stops" with scenarios 
   })
 }
 
-test "a coat waits for the only night of the year that's long enough" with scenarios {
+const new_york = "EST5EDT,M3.2.0,M11.1.0"
+
+fn skim_refusal(labor: Str, pause: Str = "0m") -> CommandResult {
+  message = "\"skim\" takes {labor} in \"Den\", and the hours never allow that without a stop of "
+    + "more than {pause}. Change the hours or its pause line"
+  refusal(1, message)
+}
+
+test "a coat that only a change of the clocks would allow gets no plan" with scenarios {
+  days = "hours mon-sun 07:00-15:30\ndry skim 60% 6h\npause skim 15h\nroom Den\nhumidity 60%"
+  start = each("2027-01-11", "2027-03-13", "2027-11-06 22:00")
   with_tool(() => {
-    expect run_skim(
-      "2027-01-11",
-      "sun 00:00-04:00",
-      "coat skim 5h",
-      "EST5EDT,M3.2.0,M11.1.0",
-    ).stdout.contains("Sun 2027-11-07\n  00:00-04:00  5h  Den     skim")
+    expect run_skim(start, "sun 00:00-04:00", "coat skim 5h", new_york) == skim_refusal("5h")
+    expect run_skim(start, "mon-sun 00:00-06:00 22:00-24:00", "coat skim 8h30m", new_york)
+      == skim_refusal("8h30m")
+    expect run_command("TZ={new_york} -", input: "start {start}\n{days}\ncoat skim 10h")
+      == skim_refusal("10h", "15h")
+  })
+}
+
+test "of the coats that ordinary weeks never allow, the first in the file is named" with scenarios {
+  steps = "coat skim 8h\ncoat skim 8h30m\nroom Shop\nhumidity 60%\ncoat skim 12h"
+  with_tool(() => {
+    expect run_skim("2027-01-11", "mon-sun 00:00-06:00 22:00-24:00", steps, each(new_york, "UTC0"))
+      == skim_refusal("8h30m")
+  })
+}
+
+test "a coat may take a whole night shift, and a begun one may take more" with scenarios {
+  steps = "coat skim 10h\nleft 8h30m\ncoat skim 8h"
+  with_tool(() => {
+    expect run_skim("2027-01-11", "mon-sun 00:00-06:00 22:00-24:00", steps).stdout
+      .ends_with("Work ends Wed 2027-01-13 06:00, after 16h30m of labor and 5h30m of waiting.\n")
+  })
+}
+
+test "a coat that ordinary weeks allow gets no plan if the clocks always stop it" with scenarios {
+  set_time_limit(120s)
+  with_tool(() => {
+    expect run_skim("2027-01-11", "mon-sun 00:00-01:30 01:30-24:00", "coat skim 9000h", new_york)
+      == skim_refusal("9000h")
   })
 }
 
