@@ -701,6 +701,61 @@ test "a coat that only a change of the clocks would allow gets no plan" with sce
   })
 }
 
+// A week is 28 blocks of six hours from Monday 00:00, and the crew works some of them.
+type Block = Int where 0 <= it < 28
+type Blocks = List<Block> where 1 <= it.size <= 28
+type Hour = Int where 0 <= it <= 170
+type Change = no_change | forward | back
+
+// Walks the endless week from each of its hours, as the crew would.
+fn some_week_allows(blocks: [Block], labor: Int, pause: Int) -> Bool {
+  for first in 0..168 {
+    var hour = first, worked = 0, stopped = 0
+    while stopped <= pause {
+      if blocks.has(hour / 6 % 28) {
+        worked += 1
+        stopped = 0
+      } else {
+        stopped += 1
+      }
+
+      if worked == labor { return true }
+      hour += 1
+    }
+  }
+
+  false
+}
+
+test "the longest coat that ordinary weeks allow gets a plan, and a longer one never does" (
+  blocks: Blocks,
+  pause: Hour,
+  change: Change,
+) with scenarios {
+  set_time_limit(120s)
+
+  // The clocks change in the first block of a Sunday.
+  worked = Set.of(blocks + [24]).keys()
+  hours = worked.map(block => {
+    day = ["mon", "tue", "wed", "thu", "fri", "sat", "sun"][block / 4]
+    "hours {day} {block % 4 * 6}:00-{block % 4 * 6 + 6}:00"
+  })
+
+  start = ["2027-01-11", "2027-03-13", "2027-11-06"][Int(change)]
+  job = "start {start}\n{hours.join("\n")}\noff 2027-01-12 2027-01-17\ndry skim 60% 6h\n"
+    + "pause skim {pause}h\nroom Den\nhumidity 60%\ncoat skim"
+  longest = List
+    .filled_by(400, at => at + 1)
+    .partition_point(labor => some_week_allows(worked, labor, pause))
+  with_tool(() => {
+    expect run_command("TZ={new_york} -", input: "{job} {longest}h").exit_code == 0
+    if longest < 400 {
+      expect run_command("TZ={new_york} -", input: "{job} {longest}h1m")
+        == skim_refusal("{longest}h01m", minutes_text(pause * 60))
+    }
+  })
+}
+
 test "of the coats that ordinary weeks never allow, the first in the file is named" with scenarios {
   steps = "coat skim 8h\ncoat skim 8h30m\nroom Shop\nhumidity 60%\ncoat skim 12h"
   with_tool(() => {
