@@ -1,11 +1,7 @@
 # Notes
 
 ## Open questions
-- What if the hours never let a coat be finished as its `pause` line asks, as with a 6h coat, `0m`
-  and no shift over 5h? For now the job is refused with exit code 1, naming the room and the coat.
-- Ranges that touch have no stop between them. But if they meet in an hour that the clocks skip or
-  repeat, plans already lose that hour, and the crew really does stop. For now that counts as a stop,
-  since rule 11 comes first.
+None.
 
 ## Rules that must always hold
 1. Nobody sands while that room, or one that adjoins it, has wet compound.
@@ -25,6 +21,7 @@
     refuses it.
 13. A job never gets a plan if a room's name contains `adjoins`, or if a `coat`, `dry` or `pause`
     line's type is `sand` or `sanding`.
+14. A job never gets a plan if it has a coat still to start that ordinary weeks never allow.
 
 ## Other rules
 - The search shortens the time until the crew's last minute of work. If a room ends with a coat, that
@@ -33,9 +30,10 @@
   back to it before it does anything else. The room counts as wet from the coat's first minute, and
   drying is counted from its last.
 - A `pause` line limits each stop, and not their total. The crew never stops during a shift to keep
-  within it, and a coat waits however long it takes, even for a night when the clocks change.
-- A coat that can't keep to its `pause` line in the 400 years after the start and the last day off is
-  refused, since the calendar then repeats.
+  within it.
+- A coat that ordinary weeks allow is still refused, in the same words, if it can't keep to its `pause`
+  line in the 400 years after the start and the last day off, since the calendar then repeats. That
+  takes a coat so long that a change of the clocks always stops it.
 - A `pause` line's type is looked up at the end of the file. If a room has a mistake that's also
   found then, the one on the earlier line is reported.
 - A room needn't end with sanding, and may be sanded between coats.

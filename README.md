@@ -120,7 +120,8 @@ may come anywhere in the file, once for each type that has a `dry` line.
   crew does other work or waits, and the coat isn't wet.
 - Sanding, other types of coat and a coat with a `left` line stop and go on as usual.
 - If the hours never let a coat be finished that way, the job is refused, with the room's name and
-  the coat's.
+  the coat's, for the first such coat in the file. That's judged by ordinary weeks, with no days off
+  and no change of the clocks. Done and begun coats aren't judged.
 
 ## Planning again from partway through
 

@@ -75,6 +75,13 @@ pub fn Calendar.shifts(self, local: Zone, days: Size) -> List<Span> {
   shifts
 }
 
+// Returns the shifts of two weeks that have no days off and no change of the clocks.
+pub fn Calendar.ordinary_fortnight(self) -> List<Span> {
+  claim are_in_order(result)
+
+  Calendar { first_day: time.date(Moment.epoch()), hours: @hours }.shifts(Zone.new_utc(), 14)
+}
+
 spec fn Hours.cover(self, date: Date, wall: Int) -> Bool {
   @start * 60 <= wall - time.epoch_day(date) * 86_400 < @end * 60
 }

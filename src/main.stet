@@ -69,6 +69,10 @@ fn daily_plan(file: JobFile, local: Zone) -> Text {
   still_wet = report.still_wet(file.job, file.start, local)
   if file.job.is_done() { return still_wet + report.no_work }
 
+  if search.misfit_coat(file.job, file.calendar.ordinary_fortnight()) is some(coat) {
+    fail never_fits(coat)
+  }
+
   var days: Size = 32
   loop {
     shifts = booking.working_time(file.calendar.shifts(local, days), file.start, units.last_minute)

@@ -33,18 +33,37 @@ pub fn short_plan(job: Job, shifts: [Span]) -> Plan? {
 
 pub data StuckCoat { room: Text, name: Text, labor: Labor, pause: Minutes }
 
+// Finds the first coat that ordinary weeks never allow. Two of them show every stop that there is.
+// If one is too long it comes each week, so they also show all of each stretch between such stops.
+pub fn misfit_coat(job: Job, fortnight: [Span]) -> StuckCoat? {
+  proved require are_in_order(fortnight)
+
+  start = (try fortnight.first()).start
+  whole = Labor.of(fortnight.sum(shift => shift.minutes())) else panic("two weeks are short")
+  first_coat_where(job, (labor, pause) => {
+    booking.earliest_start_to_finish(fortnight, start, min(labor, whole), pause) is none
+  })
+}
+
 // Finds a coat that the shifts have time for, but only with a longer stop than it may have. No
 // order of the rooms would help that.
 pub fn stuck_coat(job: Job, shifts: [Span]) -> StuckCoat? {
   proved require are_in_order(shifts)
 
   start = (try shifts.first()).start
+  first_coat_where(job, (labor, pause) => {
+    booking.earliest_start_to_finish(shifts, start, labor, pause) is none
+      and booking.book(shifts, start, labor) is not none
+  })
+}
+
+// Looks only at the coats that are held to a pause.
+fn first_coat_where(job: Job, is_stuck: fn(Labor, Minutes) -> Bool) -> StuckCoat? {
   for room in job.rooms {
     for step in room.steps {
       if step.work is :coat(name, _)
           and step.longest_stop() is some(pause)
-          and booking.earliest_start_to_finish(shifts, start, step.labor, pause) is none
-          and booking.book(shifts, start, step.labor) is not none {
+          and is_stuck(step.labor, pause) {
         return StuckCoat { room: room.name, name, labor: step.labor, pause }
       }
     }
