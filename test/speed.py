@@ -1,6 +1,7 @@
 #!/usr/bin/env python3
 """Holds large jobs with pause lines to README.md's times, and to the length of their plans."""
 import os
+import random
 import re
 import resource
 import subprocess
@@ -44,3 +45,27 @@ for count in [1000, 2000]:
     print(f"{count} hotel rooms", flush=True)
     days = days_to_finish(row_of_rooms([hotel_room] * count, {"fill": 0, "skim": 0}))
     assert days <= 1.01 * days_per_room * count, days
+
+# Each week has the longest coat that it allows. The last allows that only on a Saturday.
+WEEKS = [
+    (USUAL_HOURS, 300),
+    (["mon-sun 00:00-06:00 22:00-24:00"], 480),
+    (USUAL_HOURS + ["sat 07:00-14:00"], 420),
+]
+
+
+def drawn_job(rng, hours, longest, spread):
+    """The rooms have one coat that only just fits, and their labor differs by up to `spread`."""
+    tight, other = rng.sample(["tape", "fill", "skim"], 2)
+    steps = {work: rng.randint(150, longest) for work in ["tape", "fill", "skim", "sand"]}
+    steps[tight] = longest
+    rooms = [
+        {work: labor - rng.randint(0, spread) for work, labor in steps.items()} for _ in range(2000)
+    ]
+    return row_of_rooms(rooms, {tight: 0, other: rng.choice([0, 30, 960])}, hours)
+
+
+for seed, week in enumerate(WEEKS):
+    for spread in [0, 100]:
+        print(f"seed {seed}: 2,000 rooms, within {spread}m of each other", flush=True)
+        days_to_finish(drawn_job(random.Random(seed), *week, spread))
