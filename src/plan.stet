@@ -106,26 +106,14 @@ pub fn Plan.is_complete(self) -> Bool {
   true
 }
 
-// Returns when the room's next step is free to start, which may be outside the hours. There's no
-// such time yet for sanding next to a begun coat, or for a coat that would have to stop too long.
-pub inline fn Plan.ready_at(self, room: Size) -> Time? {
+// Returns when the crew is free and the room is dry enough for its next step, which may be outside
+// the hours. There's no such time yet for sanding next to a begun coat.
+pub inline fn Plan.free_at(self, room: Size) -> Time? {
   require @has_work_in(room)
-  claim if result is some(ready) { ready >= @end and ready >= @progress[room].dry_at }
-  claim if result is some(ready) and @job.rooms[room].steps[@steps_done(room)].work is :sand {
-    every neighbor in @job.neighbors[room] {
-      ready >= @progress[neighbor].dry_at
-        and not is_begun_coat(@job, neighbor, @steps_done(neighbor))
-    }
-  }
+  claim if result is some(ready) { @is_free_at(room, ready) }
 
-  claim if result is some(ready) {
-    next = @job.rooms[room].steps[@steps_done(room)]
-    if next.longest_stop() is some(pause) { booking.can_finish(@shifts, ready, next.labor, pause) }
-  }
-
-  step = @job.rooms[room].steps[@steps_done(room)]
   var ready = max(@end, @progress[room].dry_at)
-  if step.work is :sand {
+  if @job.rooms[room].steps[@steps_done(room)].work is :sand {
     for at, neighbor in @job.neighbors[room] {
       invariant every seen in @job.neighbors[room][..at] { ready >= @progress[seen].dry_at }
 
@@ -137,6 +125,31 @@ pub inline fn Plan.ready_at(self, room: Size) -> Time? {
     }
   }
 
+  ready
+}
+
+spec fn Plan.is_free_at(self, room: Size, ready: Int) -> Bool {
+  ready >= @end
+    and ready >= @progress[room].dry_at
+    and if @job.rooms[room].steps[@steps_done(room)].work is :sand {
+      every neighbor in @job.neighbors[room] {
+        ready >= @progress[neighbor].dry_at
+          and not is_begun_coat(@job, neighbor, @steps_done(neighbor))
+      }
+    }
+}
+
+// Like free_at, but a coat also waits until it can keep to its pause, and gets none if it can't.
+pub inline fn Plan.ready_at(self, room: Size) -> Time? {
+  require @has_work_in(room)
+  claim if result is some(ready) { @is_free_at(room, ready) }
+  claim if result is some(ready) {
+    next = @job.rooms[room].steps[@steps_done(room)]
+    if next.longest_stop() is some(pause) { booking.can_finish(@shifts, ready, next.labor, pause) }
+  }
+
+  step = @job.rooms[room].steps[@steps_done(room)]
+  ready = try @free_at(room)
   pause = step.longest_stop() else return ready
   booking.earliest_start_to_finish(@shifts, ready, step.labor, pause)
 }

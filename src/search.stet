@@ -3,6 +3,7 @@ import random { Rng }
 import ./booking
 import ./job { Job }
 import ./plan { Plan }
+import ./queues { Queues }
 import ./rules
 import ./units { Labor, Minutes, Span, Time, are_in_order }
 
@@ -79,16 +80,13 @@ fn first_plan(job: Job, shifts: [Span]) -> Plan? {
   claim if result is some(plan) { is_whole_plan(plan, job, shifts) }
 
   var plan = Plan.new(job, shifts, (try shifts.first()).start)
-  var ahead = job.rooms.map(room => room.steps_left().sum(step => step.labor + step.drying()))
-  while not plan.is_complete() {
-    wanted = try openings(plan).min_by(opening => (opening.start, -ahead[opening.room]))
-    room = next_room(plan, wanted.room)
-    step = job.rooms[room].steps[plan.steps_done(room)]
-    ahead[room] -= step.labor + step.drying()
-    if not plan.add(room) { return none }
+  var queues = Queues.new(job)
+  while queues.next(plan) is some(wanted) {
+    if not plan.add(next_room(plan, wanted)) { return none }
+    queues.follow(plan)
   }
 
-  plan
+  if plan.is_complete() { plan } else { none }
 }
 
 data Opening { room: Size, start: Time }

@@ -132,6 +132,24 @@ test "the first plan passes inspection" (small: SmallJob) {
   inspect(small, try first_plan(job, shifts))
 }
 
+test "each step of the first plan is the earliest of all, in the room with the most ahead" (
+  small: SmallJob,
+) {
+  job = small.job()
+  shifts = short_days(50)
+  first = first_plan(job, shifts) else return
+  var plan = Plan.new(job, shifts, 0)
+  for task in first.tasks {
+    wanted = try openings(plan).min_by(opening => {
+      left = job.rooms[opening.room].steps[plan.steps_done(opening.room)..]
+      (opening.start, -left.sum(step => step.labor + step.drying()))
+    })
+
+    expect task.room == next_room(plan, wanted.room)
+    expect plan.add(task.room)
+  }
+}
+
 test "the short plan passes inspection, and ends no later than the first" (small: SmallJob) {
   job = small.job()
   shifts = short_days(50)
