@@ -879,3 +879,14 @@ test "a name is the same in a Still wet line as in a row, and is safe in a messa
     expect refused.exit_code == 1 and not refused.stderr.contains(odd)
   })
 }
+
+test "the crew skims each morning and tapes each afternoon" with scenarios {
+  var job = "dry skim 60% 6h\npause tape 0m\npause skim 0m"
+  for room in 0..10 {
+    job.add("\nroom R{room}\nhumidity 60%\ncoat tape 3h\ncoat skim 5h")
+  }
+
+  with_tool(() => {
+    expect run_with_tape(job).stdout.contains("Work ends Mon 2027-01-25 12:00")
+  })
+}

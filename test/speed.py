@@ -38,6 +38,10 @@ def days_to_finish(job):
     return (Date.fromisoformat(re.search(r"Work ends ... (\S+)", result.stdout)[1]) - START).days
 
 
+# By hand, a foreman skims each morning and tapes each afternoon, and ends on 31 May.
+days = days_to_finish(row_of_rooms([{"tape": 180, "skim": 300}] * 100, {"tape": 0, "skim": 0}))
+assert days <= (Date(2027, 5, 31) - START).days, days
+
 # A search with no limit on its time ends 1,000 of these rooms on 20 July 2038.
 hotel_room = {"tape": 240, "fill": 300, "skim": 300, "sand": 240}
 days_per_room = (Date(2038, 7, 20) - START).days / 1000
