@@ -191,10 +191,12 @@ warning, and the plan takes it to be dry twelve hours before it is.
 
 ## How short is the plan?
 
-The program makes a first plan, and then tries other orders for up to a couple of seconds. The
-result is short, but may not be the shortest. If each room adjoins a few others, a job of 2,000
-rooms takes up to ten seconds, and one of 10,000 about a minute. With a `pause` line for every type
-of coat, it may take twice as long.
+The program makes a first plan, and then tries other orders for up to a couple of seconds. With
+`pause` lines it also tries habits that the crew could keep all through the job, such as to skim each
+morning and tape each afternoon. The result is short, but may not be the shortest.
+
+If each room adjoins a few others, a job of 2,000 rooms takes up to ten seconds, and one of 10,000
+about a minute. With `pause` lines, any job may take twice as long.
 
 ## What's proved, and what's only tested
 
@@ -261,4 +263,5 @@ under way, with steps that are done or begun, and a third have `pause` lines. It
 column and total against the job, with none of the program's code. Other tests read back generated
 job files, and compare generated calendars with the wall clock. How short a plan is isn't proved: on
 180 small jobs, some under way and some with pauses, tests compare it with the best of all possible
-orders.
+orders. On 11 jobs of up to 150 rooms, each with a coat that fits only one part of the day,
+test/routines.py compares it with daily routines that a foreman might keep.

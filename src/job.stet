@@ -84,6 +84,11 @@ pub fn Job.is_done(self) -> Bool {
   @rooms.all(room => room.done_count() == room.steps.size)
 }
 
+// Whether any step is held to a pause.
+pub fn Job.has_pauses(self) -> Bool {
+  @rooms.any(room => room.steps.any(step => step.longest_stop() is not none))
+}
+
 pub fn Job.labor_left(self) -> Int {
   @rooms.sum(room => room.steps_left().sum(step => Int(step.labor)))
 }

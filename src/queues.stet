@@ -1,20 +1,13 @@
 // Picks the crew's next room. Rooms whose next steps are alike wait in one queue, and it's seldom
 // necessary to look far down it.
 import ./booking
-import ./job { Job, Room }
+import ./habits { Habit, Habits, Kind, kind_of }
+import ./job { Room }
 import ./plan { Plan }
-import ./units { Labor, Minutes, Time }
+import ./units { Labor, Time }
 
-// Steps of one kind fit the same parts of the day, and are equally far from the end of their rooms.
-data Kind { labor: Labor, pause: Minutes?, steps_after: Size }
-
-fn kind_of(room: Room, step: Size) -> Kind {
-  Kind {
-    labor: room.steps[step].labor,
-    pause: room.steps[step].longest_stop(),
-    steps_after: room.steps.size - step - 1,
-  }
-}
+// Finding a queue's place in the shifts takes about as long as this many looks at a room.
+const looks_per_queue = 16
 
 // `ahead` is the labor and drying that the room has left.
 data Entry { room: Size, ahead: Int }
@@ -22,45 +15,52 @@ data Entry { room: Size, ahead: Int }
 // The room with the most ahead of it comes first.
 fn Entry.rank(self) -> (Int, Size) { (-@ahead, @room) }
 
-// No room in the queue can start before `soonest`, even if it's dry.
-data Queue { entries: List<Entry>, soonest: Time? = none }
+// `soonest` is when a room in the queue could start if it were dry. That holds until the crew has
+// passed it.
+data Queue { habit: Habit, entries: List<Entry> = [], soonest: Time = units.first_minute }
 
-data Choice { entry: Entry, start: Time }
-
-// Returns the first of the rooms that can start earliest.
-fn Queue.choice(edit self, kind: Kind, plan: Plan) -> Choice? {
-  soonest = if @soonest is some(known) and known >= plan.end {
-    known
-  } else {
-    try kind.earliest_start(plan, plan.end)
-  }
-
-  @soonest = soonest
+// Returns the first of the rooms that can start earliest, and when.
+fn Queue.front(self, kind: Kind, plan: Plan, edit looks: Int) -> (Entry, Time)? {
   var first_free: Time? = none
   for entry in @entries {
+    looks += 1 + plan.job.neighbors[entry.room].size
     free = plan.free_at(entry.room) else continue
-    if free <= soonest { return Choice { entry, start: soonest } }
+    if free <= @soonest { return (entry, @soonest) }
     first_free = min(free, first_free else free)
   }
 
-  start = try kind.earliest_start(plan, try first_free)
+  start = try earliest_start(kind, plan, try first_free)
   entry = try @entries.first_where(it => plan.free_at(it.room) is some(free) and free <= start)
-  Choice { entry, start }
+  (entry, start)
 }
 
-fn Kind.earliest_start(self, plan: Plan, ready: Time) -> Time? {
-  pause = @pause else return booking.earliest_start(plan.shifts, ready)
-  booking.earliest_start_to_finish(plan.shifts, ready, @labor, pause)
+fn earliest_start(kind: Kind, plan: Plan, ready: Time) -> Time? {
+  pause = kind.pause else return booking.earliest_start(plan.shifts, ready)
+  booking.earliest_start_to_finish(plan.shifts, ready, kind.labor, pause)
 }
 
 // Has each room that has work left in a plan.
-pub type Queues { by_kind: Map<Kind, Queue> }
+pub type Queues {
+  habits: read Habits,
+  by_kind: Map<Kind, Queue> = Map(),
+  last_kind: Kind? = none,
+  worked_before: List<Int>,     // the working minutes before each shift
+  pub readonly looks: Int = 0,  // at a room or a door, which measures the time that this has taken
+}
 
-pub fn Queues.new(job: Job) -> Queues {
-  var queues = Queues { by_kind: Map() }
-  for number, room in job.rooms {
-    ahead = room.steps_left().sum(step => step.labor + step.drying())
-    queues.join(room, room.done_count(), Entry { room: number, ahead })
+pub fn Queues.new(plan: Plan, habits: Habits) -> Queues {
+  from habits
+
+  var worked_before = List<Int>(), total = 0
+  for shift in plan.shifts {
+    worked_before.push(total)
+    total += shift.minutes()
+  }
+
+  var queues = Queues { habits, worked_before }
+  for number, room in plan.job.rooms {
+    ahead = room.steps[plan.steps_done(number)..].sum(step => step.labor + step.drying())
+    queues.join(room, plan.steps_done(number), Entry { room: number, ahead })
   }
 
   queues
@@ -68,7 +68,8 @@ pub fn Queues.new(job: Job) -> Queues {
 
 fn Queues.join(edit self, room: Room, step: Size, entry: Entry) {
   if step == room.steps.size { return }
-  edit entries = @by_kind.get_or_insert(kind_of(room, step), Queue { entries: [] }).entries
+  kind = kind_of(room, step)
+  edit entries = @by_kind.get_or_insert(kind, Queue { habit: @habits.of(kind) }).entries
   entries.insert(entries.partition_point(other => other.rank() < entry.rank()), entry)
 }
 
@@ -78,6 +79,7 @@ pub fn Queues.follow(edit self, plan: Plan) {
   room = plan.job.rooms[task.room]
   step = room.steps[task.step]
   kind = kind_of(room, task.step)
+  @last_kind = kind
 
   edit entries = @by_kind[kind].entries
   at = entries.find_where(entry => entry.room == task.room) else panic("the room was in its queue")
@@ -86,12 +88,29 @@ pub fn Queues.follow(edit self, plan: Plan) {
   @join(room, task.step + 1, Entry { room: task.room, ahead })
 }
 
-// Returns the room that can start earliest, or none if the shifts have run out.
+// `start` counts working minutes, so that a night isn't a wait.
+data Choice { entry: Entry, start: Int, labor: Labor, patience: F64 }
+
+fn Choice.rank(self) -> (F64, Int, (Int, Size)) { (F64(@start) - @patience, @start, @entry.rank()) }
+
+// Returns the room that the habits favor, or none if the work or the shifts have run out.
 pub fn Queues.next(edit self, plan: Plan) -> Size? {
   var choices = List<Choice>()
   for kind, edit queue in @by_kind {
-    if queue.choice(kind, plan) is some(choice) { choices.push(choice) }
+    @looks += looks_per_queue
+    if queue.soonest <= plan.end { queue.soonest = try earliest_start(kind, plan, plan.end) }
+    (entry, time) = queue.front(kind, plan, edit @looks) else continue
+    shift = plan.shifts.partition_point(it => it.end <= time)
+    start = @worked_before[shift] + time - plan.shifts[shift].start
+    has_batch = queue.entries.size >= queue.habit.batch or @last_kind == kind
+    patience = if has_batch { queue.habit.patience } else { 0.0 }
+    choices.push(Choice { entry, start, labor: kind.labor, patience })
   }
 
-  choices.min_by(choice => (choice.start, choice.entry.rank()))?.entry.room
+  // Work that can be finished while the crew would be waiting comes first.
+  loop {
+    best = copy (try choices.min_by(choice => choice.rank()))
+    choices.retain(choice => choice.start + choice.labor <= best.start)
+    if choices.is_empty() { return best.entry.room }
+  }
 }

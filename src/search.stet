@@ -1,6 +1,7 @@
 // Looks for a short plan. Plan keeps the rules, so all that's decided here is the order of rooms.
 import random { Rng }
 import ./booking
+import ./habits { Habits }
 import ./job { Job }
 import ./plan { Plan }
 import ./queues { Queues }
@@ -16,6 +17,9 @@ const seed = 1
 const rounds = 6
 const heat_per_step = 0.3
 
+// How much of its own labor a coat with a pause is worth waiting for. The first only breaks ties.
+const likely_shares = [0.001, 0.25, 1.0]
+
 spec fn is_whole_plan(plan: Plan, job: Job, shifts: [Span]) -> Bool {
   identical(plan.job, job) and plan.shifts == shifts and rules.no_step_left_out(job, plan.tasks)
 }
@@ -25,9 +29,24 @@ pub fn short_plan(job: Job, shifts: [Span]) -> Plan? {
   proved require are_in_order(shifts)
   claim if result is some(plan) { is_whole_plan(plan, job, shifts) }
 
-  var best = try first_plan(job, shifts), rng = random.new(seed)
-  tries = try_count(best)
-  for _ in 0..rounds { best = anneal(best, tries, edit rng) }
+  var rng = random.new(seed)
+  best = improve(try first_plan(job, shifts), rounds, edit rng)
+  if not job.has_pauses() or shift_minutes_used(best) == job.labor_left() { return best }
+
+  // A coat with a pause may fit only part of the day. Keeping that part for it takes the same
+  // choice every day, which small changes to one order don't add up to.
+  by_habit = plan_by_best_habits(job, shifts, edit rng) else return best
+  other = improve(by_habit, 1, edit rng)
+  if other.end < best.end { other } else { best }
+}
+
+fn improve(take first: Plan, round_count: Int, edit rng: Rng) -> Plan {
+  proved require rules.no_step_left_out(first.job, first.tasks)
+  claim is_whole_plan(result, old first.job, old first.shifts)
+
+  tries = try_count(first)
+  var best = first
+  for _ in 0..round_count { best = anneal(best, tries, edit rng) }
 
   fill_waits(best)
 }
@@ -79,14 +98,50 @@ fn first_plan(job: Job, shifts: [Span]) -> Plan? {
   proved require are_in_order(shifts)
   claim if result is some(plan) { is_whole_plan(plan, job, shifts) }
 
+  var looks = 0
+  plan_by(job, shifts, Habits.new(), edit looks)
+}
+
+fn plan_by(job: Job, shifts: [Span], habits: Habits, edit looks: Int) -> Plan? {
+  from job, shifts
+  proved require are_in_order(shifts)
+  claim if result is some(plan) { is_whole_plan(plan, job, shifts) }
+
   var plan = Plan.new(job, shifts, (try shifts.first()).start)
-  var queues = Queues.new(job)
-  while queues.next(plan) is some(wanted) {
-    if not plan.add(next_room(plan, wanted)) { return none }
+  var queues = Queues.new(plan, habits)
+  while queues.next(plan) is some(wanted) and plan.add(next_room(plan, wanted)) {
     queues.follow(plan)
   }
 
+  looks += queues.looks + 8 * lay_out_cost(plan)
   if plan.is_complete() { plan } else { none }
+}
+
+// Tries a few likely habits, and then varies the best so far. Returns none if no plan by any of
+// them fits in the shifts.
+fn plan_by_best_habits(job: Job, shifts: [Span], edit rng: Rng) -> Plan? {
+  proved require are_in_order(shifts)
+  claim if result is some(plan) { is_whole_plan(plan, job, shifts) }
+
+  var best: Plan? = none, best_habits = habits.long_coats_first(job, 0.0), looks = 0
+  for attempt in 0..50 * job.step_count() {
+    var tried = copy best_habits
+    if likely_shares.get(attempt) is some(share) {
+      tried = habits.long_coats_first(job, share)
+    } else if looks < 8 * effort {
+      tried.vary(edit rng)
+    } else {
+      break
+    }
+
+    plan = plan_by(job, shifts, tried, edit looks) else continue
+    if plan.end <= (best?.end else plan.end) {
+      best = plan
+      best_habits = tried
+    }
+  }
+
+  best
 }
 
 data Opening { room: Size, start: Time }
@@ -160,10 +215,15 @@ fn shift_minutes_used(plan: Plan) -> Int {
 // one is slow to lay out.
 fn try_count(plan: Plan) -> Int {
   steps = plan.tasks.size
+  min(effort / rounds / lay_out_cost(plan), 100 * steps * steps)
+}
+
+// Returns about how much of the effort it takes to lay out one order.
+fn lay_out_cost(plan: Plan) -> Int {
+  steps = plan.tasks.size
   done = plan.job.step_count() - steps
   doors = plan.job.neighbors.sum(list => list.size)
-  cost = 1 + steps + (done + plan.shifts.size + doors + looks_at_begun_coats(plan)) / 8
-  min(effort / rounds / cost, 100 * steps * steps)
+  1 + steps + (done + plan.shifts.size + doors + looks_at_begun_coats(plan)) / 8
 }
 
 // A begun coat may be looked at for each step that comes before it.

@@ -150,6 +150,16 @@ test "each step of the first plan is the earliest of all, in the room with the m
   }
 }
 
+test "any habits give a plan that passes inspection" (small: SmallJob, habit_seed: u64) {
+  job = small.job()
+  shifts = short_days(50)
+  var rng = random.new(habit_seed), drawn = habits.long_coats_first(job, 1.0), looks = 0
+  for _ in 0..5 { drawn.vary(edit rng) }
+  plan = plan_by(job, shifts, drawn, edit looks)
+  expect (plan is not none) == small.has_a_plan()
+  if plan is some(found) { inspect(small, found) }
+}
+
 test "the short plan passes inspection, and ends no later than the first" (small: SmallJob) {
   job = small.job()
   shifts = short_days(50)

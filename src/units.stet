@@ -2,7 +2,7 @@
 
 // The only limit on a job is that its dates can be written. So times run from just before the
 // year 0000 to just before the end of 9999, which leaves room for any time zone's offset.
-const first_minute = -1_036_131_840
+pub const first_minute = -1_036_131_840
 pub const last_minute = 4_223_361_600
 
 pub const too_late = "the job runs to the end of the year 9999"
