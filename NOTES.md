@@ -26,6 +26,8 @@ None.
 ## Other rules
 - The search shortens the time until the crew's last minute of work. If a room ends with a coat, that
   coat may still be drying then.
+- In a large job with `pause` lines, the search stops before it has tried to fill every wait. So the
+  crew may wait while a room is ready, even where the job would have ended no later.
 - A step may stop for a break or for the night, unless a `pause` line forbids it, and the crew comes
   back to it before it does anything else. The room counts as wet from the coat's first minute, and
   drying is counted from its last.

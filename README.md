@@ -264,4 +264,5 @@ column and total against the job, with none of the program's code. Other tests r
 job files, and compare generated calendars with the wall clock. How short a plan is isn't proved: on
 180 small jobs, some under way and some with pauses, tests compare it with the best of all possible
 orders. On 11 jobs of up to 150 rooms, each with a coat that fits only one part of the day,
-test/routines.py compares it with daily routines that a foreman might keep.
+test/routines.py compares it with daily routines that a foreman might keep. test/speed.py holds
+nine jobs of 1,000 or 2,000 rooms with `pause` lines to 20 seconds each.

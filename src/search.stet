@@ -13,9 +13,14 @@ import ./units { Labor, Minutes, Span, Time, are_in_order }
 const effort = 40_000_000
 const seed = 1
 
+const minutes_per_week = 7 * 24 * 60
+
 // These two did best on made-up houses of 4 to 16 rooms. The heat is a share of a step's labor.
 const rounds = 6
 const heat_per_step = 0.3
+
+// With this many steps, more rounds gain far less than the same time spent on habits.
+const many_steps = 1000
 
 // How much of its own labor a coat with a pause is worth waiting for. The first only breaks ties.
 const likely_shares = [0.001, 0.25, 1.0]
@@ -30,8 +35,11 @@ pub fn short_plan(job: Job, shifts: [Span]) -> Plan? {
   claim if result is some(plan) { is_whole_plan(plan, job, shifts) }
 
   var rng = random.new(seed)
-  best = improve(try first_plan(job, shifts), rounds, edit rng)
-  if not job.has_pauses() or shift_minutes_used(best) == job.labor_left() { return best }
+  first = try first_plan(job, shifts)
+  if not job.has_pauses() { return improve(first, rounds, edit rng) }
+
+  best = improve(first, if first.tasks.size < many_steps { rounds } else { 1 }, edit rng)
+  if shift_minutes_used(best) == job.labor_left() { return best }
 
   // A coat with a pause may fit only part of the day. Keeping that part for it takes the same
   // choice every day, which small changes to one order don't add up to.
@@ -281,12 +289,23 @@ fn fill_waits(take first: Plan) -> Plan {
   claim is_whole_plan(result, old first.job, old first.shifts)
   claim result.end <= old first.end
 
+  // With pauses, the crew may wait every day while most rooms are ready, which is too many moves to
+  // try. Other jobs get no limit, since it could change their plans (NOTES.md, rule 12).
+  var effort_left = if first.job.has_pauses() { effort / 8 } else { Int.max_value() }
+  cost = lay_out_cost(first)
+
   var best = first
   var so_far = Plan.new(best.job, best.shifts, best.shifts[0].start)
   for position in 0..best.tasks.size {
+    if effort_left <= 0 { break }
     if booking.earliest_start(best.shifts, so_far.end) != best.tasks[position].time.start {
-      for opening in openings(so_far).sorted_by(opening => opening.start) {
-        if opening.start >= best.tasks[position].time.start { break }
+      // A room's start is found by walking the shifts, and days off can put it years away.
+      found = openings(so_far)
+      effort_left -= best.job.rooms.size
+        + found.sum(it => (it.start - so_far.end) / minutes_per_week)
+      for opening in found.sorted_by(opening => opening.start) {
+        if opening.start >= best.tasks[position].time.start or effort_left <= 0 { break }
+        effort_left -= cost
         order = moved_forward(order_of(best), opening.room, position)
         if lay_out(best.job, best.shifts, order) is some(plan) and plan.end <= best.end {
           best = plan

@@ -1,7 +1,7 @@
 #!/usr/bin/env python3
 """Holds large jobs with pause lines to README.md's times, and to the length of their plans."""
 import random
-from datetime import datetime
+from datetime import datetime, timedelta
 
 from rows import START, USUAL_HOURS, end_of, row_of_rooms
 
@@ -36,3 +36,8 @@ for seed, week in enumerate(WEEKS):
     for spread in [0, 100]:
         print(f"seed {seed}: 2,000 rooms, within {spread}m of each other", flush=True)
         end_of(drawn_job(random.Random(seed), *week, spread))
+
+print("2,000 rooms whose skim needs a Saturday, with those off for 20 years", flush=True)
+rooms = [{"tape": 100, "skim": 420, "sand": 60}] * 2000
+days_off = [f"\noff {(START + timedelta(5 + 7 * week)).date()}" for week in range(1, 1040)]
+end_of(row_of_rooms(rooms, {"tape": 0, "skim": 0}, WEEKS[2][0]) + "".join(days_off))
