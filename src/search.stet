@@ -1,6 +1,7 @@
 // Looks for a short plan. Plan keeps the rules, so all that's decided here is the order of rooms.
 import random { Rng }
 import ./booking
+import ./calendar { minutes_per_day }
 import ./habits { Habits }
 import ./job { Job }
 import ./plan { Plan }
@@ -13,7 +14,8 @@ import ./units { Labor, Minutes, Span, Time, are_in_order }
 const effort = 40_000_000
 const seed = 1
 
-const minutes_per_week = 7 * 24 * 60
+// Laying out a step takes about as long as this many looks at a room or a door.
+const looks_per_step = 8
 
 // These two did best on made-up houses of 4 to 16 rooms. The heat is a share of a step's labor.
 const rounds = 6
@@ -48,6 +50,7 @@ pub fn short_plan(job: Job, shifts: [Span]) -> Plan? {
   if other.end < best.end { other } else { best }
 }
 
+// Tries other orders, and then fills what waits it can.
 fn improve(take first: Plan, round_count: Int, edit rng: Rng) -> Plan {
   proved require rules.no_step_left_out(first.job, first.tasks)
   claim is_whole_plan(result, old first.job, old first.shifts)
@@ -110,6 +113,7 @@ fn first_plan(job: Job, shifts: [Span]) -> Plan? {
   plan_by(job, shifts, Habits.new(), edit looks)
 }
 
+// Adds the work that it took to `looks`.
 fn plan_by(job: Job, shifts: [Span], habits: Habits, edit looks: Int) -> Plan? {
   from job, shifts
   proved require are_in_order(shifts)
@@ -121,7 +125,7 @@ fn plan_by(job: Job, shifts: [Span], habits: Habits, edit looks: Int) -> Plan? {
     queues.follow(plan)
   }
 
-  looks += queues.looks + 8 * lay_out_cost(plan)
+  looks += queues.looks + looks_per_step * lay_out_cost(plan)
   if plan.is_complete() { plan } else { none }
 }
 
@@ -136,7 +140,7 @@ fn plan_by_best_habits(job: Job, shifts: [Span], edit rng: Rng) -> Plan? {
     var tried = copy best_habits
     if likely_shares.get(attempt) is some(share) {
       tried = habits.long_coats_first(job, share)
-    } else if looks < 8 * effort {
+    } else if looks < looks_per_step * effort {
       tried.vary(edit rng)
     } else {
       break
@@ -231,7 +235,7 @@ fn lay_out_cost(plan: Plan) -> Int {
   steps = plan.tasks.size
   done = plan.job.step_count() - steps
   doors = plan.job.neighbors.sum(list => list.size)
-  1 + steps + (done + plan.shifts.size + doors + looks_at_begun_coats(plan)) / 8
+  1 + steps + (done + plan.shifts.size + doors + looks_at_begun_coats(plan)) / looks_per_step
 }
 
 // A begun coat may be looked at for each step that comes before it.
@@ -299,10 +303,8 @@ fn fill_waits(take first: Plan) -> Plan {
   for position in 0..best.tasks.size {
     if effort_left <= 0 { break }
     if booking.earliest_start(best.shifts, so_far.end) != best.tasks[position].time.start {
-      // A room's start is found by walking the shifts, and days off can put it years away.
       found = openings(so_far)
-      effort_left -= best.job.rooms.size
-        + found.sum(it => (it.start - so_far.end) / minutes_per_week)
+      effort_left -= openings_cost(so_far, found)
       for opening in found.sorted_by(opening => opening.start) {
         if opening.start >= best.tasks[position].time.start or effort_left <= 0 { break }
         effort_left -= cost
@@ -317,6 +319,12 @@ fn fill_waits(take first: Plan) -> Plan {
   }
 
   best
+}
+
+// A room's start is found by walking the shifts, and days off can put it years away.
+fn openings_cost(plan: Plan, found: [Opening]) -> Int {
+  weeks_walked = found.sum(opening => (opening.start - plan.end) / (7 * minutes_per_day))
+  plan.job.rooms.size + weeks_walked
 }
 
 // Moves the room's first visit after `position` to there.
