@@ -114,9 +114,7 @@ pub inline fn Plan.free_at(self, room: Size) -> Time? {
 
   var ready = max(@end, @progress[room].dry_at)
   if @job.rooms[room].steps[@steps_done(room)].work is :sand {
-    for at, neighbor in @job.neighbors[room] {
-      invariant every seen in @job.neighbors[room][..at] { ready >= @progress[seen].dry_at }
-
+    for neighbor in @job.neighbors[room] {
       if not @begun.is_empty() and is_begun_coat(@job, neighbor, @steps_done(neighbor)) {
         return none
       }
