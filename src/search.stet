@@ -294,7 +294,7 @@ fn fill_waits(take first: Plan) -> Plan {
   claim result.end <= old first.end
 
   // With pauses, the crew may wait every day while most rooms are ready, which is too many moves to
-  // try. Other jobs get no limit, since it could change their plans (NOTES.md, rule 12).
+  // try. Other jobs have few such waits, so all of theirs are tried.
   var effort_left = if first.job.has_pauses() { effort / 8 } else { Int.max_value() }
   cost = lay_out_cost(first)
 
