@@ -890,3 +890,178 @@ test "the crew skims each morning and tapes each afternoon" with scenarios {
     expect run_with_tape(job).stdout.contains("Work ends Mon 2027-01-25 12:00")
   })
 }
+
+test "a job file with a day off gets its plan, by the table for each room's humidity"
+    with scenarios {
+  house = """
+    # Two rooms, and Wednesday off.
+    start 2027-01-11
+    hours mon-fri 07:00-12:00 12:30-15:30
+    off 2027-01-13
+    dry tape 40% 12h, 60% 18h, 80% 36h
+    dry finish 40% 4h, 60% 6h, 80% 20h
+    room Bedroom
+      humidity 30%
+      adjoins Bath
+      coat tape 5h
+      coat finish 2h
+      sand 2h
+    room Bath
+      humidity 41%
+      coat tape 5h
+      coat finish 4h
+      sand 3h
+
+    """
+
+  expected = """
+    Mon 2027-01-11
+      07:00-12:00  5h  Bath     tape             dries 18h, until Tue 2027-01-12 06:00
+      12:30-15:30  3h  Bedroom  tape (1 of 2)
+
+    Tue 2027-01-12
+      07:00-09:00  2h  Bedroom  tape (2 of 2)    dries 12h, until Tue 2027-01-12 21:00
+      09:00-12:00  3h  Bath     finish (1 of 2)
+      12:30-13:30  1h  Bath     finish (2 of 2)  dries 6h, until Tue 2027-01-12 19:30
+      13:30-15:30  2h  (wait)
+
+    Thu 2027-01-14
+      07:00-10:00  3h  Bath     sand
+      10:00-12:00  2h  Bedroom  finish           dries 4h, until Thu 2027-01-14 16:00
+      12:30-15:30  3h  (wait)
+
+    Fri 2027-01-15
+      07:00-09:00  2h  Bedroom  sand
+
+    Work ends Fri 2027-01-15 09:00, after 21h of labor and 5h of waiting.
+
+    """
+  with_tool(() => {
+    scenarios.write_file("house.job", house)
+    expect run_command("house.job") == CommandResult { stdout: expected }
+  })
+}
+
+test "coats that may not stop each get a morning or an afternoon of their own" with scenarios {
+  job = """
+    start 2027-01-11
+    hours mon-fri 07:00-12:00 12:30-15:30
+    dry tape 40% 12h, 60% 18h, 80% 36h
+    dry skim 40% 2h, 60% 6h, 80% 10h
+    pause tape 0m
+    pause skim 0m
+    room Den
+      humidity 80%
+      coat tape 2h
+      coat skim 4h30m
+    room Hall
+      humidity 60%
+      coat tape 2h
+      coat skim 2h30m
+    room Shop
+      humidity 40%
+      coat tape 4h
+      coat skim 4h30m
+    """
+
+  expected = """
+    Mon 2027-01-11
+      07:00-11:00     4h  Shop    tape  dries 12h, until Mon 2027-01-11 23:00
+      11:00-12:00     1h  (wait)
+      12:30-14:30     2h  Den     tape  dries 36h, until Wed 2027-01-13 02:30
+      14:30-15:30     1h  (wait)
+
+    Tue 2027-01-12
+      07:00-11:30  4h30m  Shop    skim  dries 2h, until Tue 2027-01-12 13:30
+      11:30-12:00    30m  (wait)
+      12:30-14:30     2h  Hall    tape  dries 18h, until Wed 2027-01-13 08:30
+      14:30-15:30     1h  (wait)
+
+    Wed 2027-01-13
+      07:00-11:30  4h30m  Den     skim  dries 10h, until Wed 2027-01-13 21:30
+      11:30-12:00    30m  (wait)
+      12:30-15:00  2h30m  Hall    skim  dries 6h, until Wed 2027-01-13 21:00
+
+    Work ends Wed 2027-01-13 15:00, after 19h30m of labor and 4h of waiting.
+
+    """
+  with_tool(() => {
+    expect run_command("-", input: job) == CommandResult { stdout: expected }
+  })
+}
+
+test "a coat that fits only on a Saturday waits until one isn't a day off" with scenarios {
+  job = """
+    start 2027-01-11
+    hours mon 07:00-12:00
+    hours sat 07:00-14:00
+    off 2027-01-16
+    off 2027-01-23
+    off 2027-01-30
+    off 2027-02-06
+    off 2027-02-13
+    dry skim 60% 6h
+    pause skim 0m
+    room Den
+      humidity 60%
+      coat skim 6h
+    """
+
+  expected = """
+    Mon 2027-01-11
+      07:00-12:00  5h  (wait)
+
+    Mon 2027-01-18
+      07:00-12:00  5h  (wait)
+
+    Mon 2027-01-25
+      07:00-12:00  5h  (wait)
+
+    Mon 2027-02-01
+      07:00-12:00  5h  (wait)
+
+    Mon 2027-02-08
+      07:00-12:00  5h  (wait)
+
+    Mon 2027-02-15
+      07:00-12:00  5h  (wait)
+
+    Sat 2027-02-20
+      07:00-13:00  6h  Den     skim  dries 6h, until Sat 2027-02-20 19:00
+
+    Work ends Sat 2027-02-20 13:00, after 6h of labor and 30h of waiting.
+
+    """
+  with_tool(() => {
+    expect run_command("-", input: job) == CommandResult { stdout: expected }
+  })
+}
+
+const short_tape_table = "dry tape 40% 12h, 60% 18h"
+
+test "a room that's damper than its coat's table gets no plan" with scenarios {
+  bath = "room Bath\nhumidity 61%\ncoat tape 1h"
+  message = `the table for "tape" doesn't reach 61%. Add a time for that or above`
+  with_tool(() => {
+    expect run_command("-", input: "{usual_top}\n{short_tape_table}\n{bath}")
+      == refusal(1, "line 6: {message}")
+  })
+}
+
+test "of an unknown pause and an unknown door, the earlier is reported" with scenarios {
+  room = "room Den\nhumidity 50%\nadjoins Hall\ncoat tape 1h"
+  with_tool(() => {
+    expect run_command("-", input: "{usual_top}\n{short_tape_table}\npause skim 30m\n{room}")
+      == refusal(1, `line 4: there's no dry line for "skim"`)
+    expect run_command("-", input: "{usual_top}\n{short_tape_table}\n{room}\npause skim 30m")
+      == refusal(1, `line 6: there's no room named "Hall"`)
+  })
+}
+
+test "a repeated humidity is reported before its type being sanding" with scenarios {
+  lines = "dry sand 60% 1h, 60% 2h\nroom Den\nhumidity 50%\ncoat tape 1h"
+  with_tool(() => {
+    expect run_command("-", input: "{usual_top}\n{short_tape_table}\n{lines}")
+      == refusal(1, `line 4: "sand" already has a drying time for 60%`)
+  })
+}
