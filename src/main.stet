@@ -6,9 +6,10 @@ import zone { Zone }
 import ./booking
 import ./job_file { JobFile }
 import ./report
-import ./search { StuckCoat }
+import ./search
+import ./stuck_coats
 import ./units
-import ./values { Mistake, minutes_text }
+import ./values { Mistake }
 
 // Plans one drywall crew's taping, coating and sanding, day by day.
 //
@@ -69,15 +70,15 @@ fn daily_plan(file: JobFile, local: Zone) -> Text {
   still_wet = report.still_wet(file.job, file.start, local)
   if file.job.is_done() { return still_wet + report.no_work }
 
-  if search.misfit_coat(file.job, file.calendar.ordinary_fortnight()) is some(coat) {
-    fail never_fits(coat)
-  }
+  if stuck_coats.in_ordinary_weeks(file.job, file.calendar) is some(coat) { fail coat.refusal() }
 
   var days: Size = 32
   loop {
     shifts = booking.working_time(file.calendar.shifts(local, days), file.start, units.last_minute)
-    if search.stuck_coat(file.job, shifts) is some(coat) {
-      if file.calendar.repeats_after(days) { fail never_fits(coat) }
+    if stuck_coats.in_shifts(file.job, shifts) is some(coat) {
+      // Days off or a change of the clocks are in the coat's way. Later days may not have those,
+      // unless they only repeat these.
+      if file.calendar.repeats_after(days) { fail coat.refusal() }
     } else if search.short_plan(file.job, shifts) is some(plan) {
       return still_wet + report.text(plan, local)
     }
@@ -85,14 +86,6 @@ fn daily_plan(file: JobFile, local: Zone) -> Text {
     if file.calendar.first_day.plus_days(days) is none { fail Mistake { message: units.too_late } }
     days *= 2
   }
-}
-
-fn never_fits(coat: StuckCoat) -> Mistake {
-  message =
-    "\"{coat.name}\" takes {minutes_text(coat.labor)} in \"{coat.room}\", and the hours never "
-      + "allow that without a stop of more than {minutes_text(coat.pause)}. "
-      + "Change the hours or its pause line"
-  Mistake { message }
 }
 
 fn complain(exit_code: u8, message: Str) -> u8 {

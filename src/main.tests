@@ -1,5 +1,6 @@
 // These tests run the real main on a simulated machine.
 import server/scenarios { CommandResult, run_command }
+import ./values { minutes_text }
 
 const closet = """
   start 2027-03-12

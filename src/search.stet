@@ -7,7 +7,7 @@ import ./job { Job }
 import ./plan { Plan }
 import ./queues { Queues }
 import ./rules
-import ./units { Labor, Minutes, Span, Time, are_in_order }
+import ./units { Span, Time, are_in_order }
 
 // The search counts its work and has a fixed seed, so a job gets the same plan on any machine.
 // This is about how many steps it may lay out, which takes a second or two.
@@ -60,47 +60,6 @@ fn improve(take first: Plan, round_count: Int, edit rng: Rng) -> Plan {
   for _ in 0..round_count { best = anneal(best, tries, edit rng) }
 
   fill_waits(best)
-}
-
-pub data StuckCoat { room: Text, name: Text, labor: Labor, pause: Minutes }
-
-// Finds the first coat that ordinary weeks never allow. Two of them show every stop that there is.
-// If one is too long it comes each week, so they also show all of each stretch between such stops.
-pub fn misfit_coat(job: Job, fortnight: [Span]) -> StuckCoat? {
-  proved require are_in_order(fortnight)
-
-  start = (try fortnight.first()).start
-  whole = Labor.of(fortnight.sum(shift => shift.minutes())) else panic("two weeks are short")
-  first_coat_where(job, (labor, pause) => {
-    booking.earliest_start_to_finish(fortnight, start, min(labor, whole), pause) is none
-  })
-}
-
-// Finds a coat that the shifts have time for, but only with a longer stop than it may have. No
-// order of the rooms would help that.
-pub fn stuck_coat(job: Job, shifts: [Span]) -> StuckCoat? {
-  proved require are_in_order(shifts)
-
-  start = (try shifts.first()).start
-  first_coat_where(job, (labor, pause) => {
-    booking.earliest_start_to_finish(shifts, start, labor, pause) is none
-      and booking.book(shifts, start, labor) is not none
-  })
-}
-
-// Looks only at the coats that are held to a pause.
-fn first_coat_where(job: Job, is_stuck: fn(Labor, Minutes) -> Bool) -> StuckCoat? {
-  for room in job.rooms {
-    for step in room.steps {
-      if step.work is :coat(name, _)
-          and step.longest_stop() is some(pause)
-          and is_stuck(step.labor, pause) {
-        return StuckCoat { room: room.name, name, labor: step.labor, pause }
-      }
-    }
-  }
-
-  none
 }
 
 // Plans as a foreman would by eye. Whenever the crew is free, it goes to the room that's ready and
