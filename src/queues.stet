@@ -1,13 +1,11 @@
 // Picks the crew's next room. Rooms whose next steps are alike wait in one queue, and it's seldom
 // necessary to look far down it.
 import ./booking
+import ./effort { Looks }
 import ./habits { Habit, Habits, Kind, kind_of }
 import ./job { Room }
 import ./plan { Plan }
 import ./units { Labor, Time }
-
-// Finding a queue's place in the shifts takes about as long as this many looks at a room.
-const looks_per_queue = 16
 
 // `ahead` is the labor and drying that the room has left.
 data Entry { room: Size, ahead: Int }
@@ -20,7 +18,7 @@ fn Entry.rank(self) -> (Int, Size) { (-@ahead, @room) }
 data Queue { habit: Habit, entries: List<Entry> = [], soonest: Time = units.first_minute }
 
 // Returns the first of the rooms that can start earliest, and when.
-fn Queue.front(self, kind: Kind, plan: Plan, edit looks: Int) -> (Entry, Time)? {
+fn Queue.front(self, kind: Kind, plan: Plan, edit looks: Looks) -> (Entry, Time)? {
   var first_free: Time? = none
   for entry in @entries {
     looks += 1 + plan.job.neighbors[entry.room].size
@@ -44,8 +42,8 @@ pub type Queues {
   habits: read Habits,
   by_kind: Map<Kind, Queue> = Map(),
   last_kind: Kind? = none,
-  worked_before: List<Int>,     // the working minutes before each shift
-  pub readonly looks: Int = 0,  // at a room or a door, which measures the time that this has taken
+  worked_before: List<Int>,       // the working minutes before each shift
+  pub readonly looks: Looks = 0,  // the work that picking rooms has taken so far
 }
 
 pub fn Queues.new(plan: Plan, habits: Habits) -> Queues {
@@ -97,7 +95,7 @@ fn Choice.rank(self) -> (F64, Int, (Int, Size)) { (F64(@start) - @patience, @sta
 pub fn Queues.next(edit self, plan: Plan) -> Size? {
   var choices = List<Choice>()
   for kind, edit queue in @by_kind {
-    @looks += looks_per_queue
+    @looks += effort.looks_per_queue
     if queue.soonest <= plan.end { queue.soonest = try earliest_start(kind, plan, plan.end) }
     (entry, time) = queue.front(kind, plan, edit @looks) else continue
     shift = plan.shifts.partition_point(it => it.end <= time)

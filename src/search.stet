@@ -1,7 +1,7 @@
 // Looks for a short plan. Plan keeps the rules, so all that's decided here is the order of rooms.
 import random { Rng }
 import ./booking
-import ./calendar { minutes_per_day }
+import ./effort { Looks }
 import ./habits { Habits }
 import ./job { Job }
 import ./plan { Plan }
@@ -9,16 +9,10 @@ import ./queues { Queues }
 import ./rules
 import ./units { Span, Time, are_in_order }
 
-// The search counts its work and has a fixed seed, so a job gets the same plan on any machine.
-// This is about how many steps it may lay out, which takes a second or two.
-const effort = 40_000_000
+// The seed is fixed, so that a job always gets the same plan.
 const seed = 1
 
-// Laying out a step takes about as long as this many looks at a room or a door.
-const looks_per_step = 8
-
-// These two did best on made-up houses of 4 to 16 rooms. The heat is a share of a step's labor.
-const rounds = 6
+// The heat is a share of a step's labor. This did best on made-up houses of 4 to 16 rooms.
 const heat_per_step = 0.3
 
 // With this many steps, more rounds gain far less than the same time spent on habits.
@@ -38,9 +32,10 @@ pub fn short_plan(job: Job, shifts: [Span]) -> Plan? {
 
   var rng = random.new(seed)
   first = try first_plan(job, shifts)
-  if not job.has_pauses() { return improve(first, rounds, edit rng) }
+  if not job.has_pauses() { return improve(first, effort.usual_rounds, edit rng) }
 
-  best = improve(first, if first.tasks.size < many_steps { rounds } else { 1 }, edit rng)
+  best =
+    improve(first, if first.tasks.size < many_steps { effort.usual_rounds } else { 1 }, edit rng)
   if shift_minutes_used(best) == job.labor_left() { return best }
 
   // A coat with a pause may fit only part of the day. Keeping that part for it takes the same
@@ -55,7 +50,7 @@ fn improve(take first: Plan, round_count: Int, edit rng: Rng) -> Plan {
   proved require rules.no_step_left_out(first.job, first.tasks)
   claim is_whole_plan(result, old first.job, old first.shifts)
 
-  tries = try_count(first)
+  tries = effort.orders_per_round(first)
   var best = first
   for _ in 0..round_count { best = anneal(best, tries, edit rng) }
 
@@ -73,7 +68,7 @@ fn first_plan(job: Job, shifts: [Span]) -> Plan? {
 }
 
 // Adds the work that it took to `looks`.
-fn plan_by(job: Job, shifts: [Span], habits: Habits, edit looks: Int) -> Plan? {
+fn plan_by(job: Job, shifts: [Span], habits: Habits, edit looks: Looks) -> Plan? {
   from job, shifts
   proved require are_in_order(shifts)
   claim if result is some(plan) { is_whole_plan(plan, job, shifts) }
@@ -84,7 +79,7 @@ fn plan_by(job: Job, shifts: [Span], habits: Habits, edit looks: Int) -> Plan? {
     queues.follow(plan)
   }
 
-  looks += queues.looks + looks_per_step * lay_out_cost(plan)
+  looks += queues.looks + effort.of_laying_out(plan)
   if plan.is_complete() { plan } else { none }
 }
 
@@ -95,11 +90,11 @@ fn plan_by_best_habits(job: Job, shifts: [Span], edit rng: Rng) -> Plan? {
   claim if result is some(plan) { is_whole_plan(plan, job, shifts) }
 
   var best: Plan? = none, best_habits = habits.long_coats_first(job, 0.0), looks = 0
-  for attempt in 0..50 * job.step_count() {
+  for attempt in 0..effort.max_habits_to_try(job) {
     var tried = copy best_habits
     if likely_shares.get(attempt) is some(share) {
       tried = habits.long_coats_first(job, share)
-    } else if looks < looks_per_step * effort {
+    } else if looks < effort.habits_allowance {
       tried.vary(edit rng)
     } else {
       break
@@ -182,31 +177,6 @@ fn shift_minutes_used(plan: Plan) -> Int {
   total
 }
 
-// Returns how many orders to try in a round. A small job has few of them, and a large
-// one is slow to lay out.
-fn try_count(plan: Plan) -> Int {
-  steps = plan.tasks.size
-  min(effort / rounds / lay_out_cost(plan), 100 * steps * steps)
-}
-
-// Returns about how much of the effort it takes to lay out one order.
-fn lay_out_cost(plan: Plan) -> Int {
-  steps = plan.tasks.size
-  done = plan.job.step_count() - steps
-  doors = plan.job.neighbors.sum(list => list.size)
-  1 + steps + (done + plan.shifts.size + doors + looks_at_begun_coats(plan)) / looks_per_step
-}
-
-// A begun coat may be looked at for each step that comes before it.
-fn looks_at_begun_coats(plan: Plan) -> Int {
-  var looks = 0
-  for position, task in plan.tasks {
-    if plan.job.rooms[task.room].steps[task.step].is_begun_coat() { looks += position }
-  }
-
-  looks
-}
-
 // Simulated annealing: it makes small changes to the order, and at first keeps some that make the
 // plan a little longer, to get out of dead ends.
 fn anneal(take first: Plan, tries: Int, edit rng: Rng) -> Plan {
@@ -254,19 +224,19 @@ fn fill_waits(take first: Plan) -> Plan {
 
   // With pauses, the crew may wait every day while most rooms are ready, which is too many moves to
   // try. Other jobs have few such waits, so all of theirs are tried.
-  var effort_left = if first.job.has_pauses() { effort / 8 } else { Int.max_value() }
-  cost = lay_out_cost(first)
+  var looks_left = if first.job.has_pauses() { effort.filling_allowance } else { Int.max_value() }
+  cost = effort.of_laying_out(first)
 
   var best = first
   var so_far = Plan.new(best.job, best.shifts, best.shifts[0].start)
   for position in 0..best.tasks.size {
-    if effort_left <= 0 { break }
+    if looks_left <= 0 { break }
     if booking.earliest_start(best.shifts, so_far.end) != best.tasks[position].time.start {
       found = openings(so_far)
-      effort_left -= openings_cost(so_far, found)
+      looks_left -= effort.of_finding_starts(so_far, found.map(opening => opening.start))
       for opening in found.sorted_by(opening => opening.start) {
-        if opening.start >= best.tasks[position].time.start or effort_left <= 0 { break }
-        effort_left -= cost
+        if opening.start >= best.tasks[position].time.start or looks_left <= 0 { break }
+        looks_left -= cost
         order = moved_forward(order_of(best), opening.room, position)
         if lay_out(best.job, best.shifts, order) is some(plan) and plan.end <= best.end {
           best = plan
@@ -278,12 +248,6 @@ fn fill_waits(take first: Plan) -> Plan {
   }
 
   best
-}
-
-// A room's start is found by walking the shifts, and days off can put it years away.
-fn openings_cost(plan: Plan, found: [Opening]) -> Int {
-  weeks_walked = found.sum(opening => (opening.start - plan.end) / (7 * minutes_per_day))
-  plan.job.rooms.size + weeks_walked
 }
 
 // Moves the room's first visit after `position` to there.
