@@ -20,6 +20,8 @@ pub const habits_allowance: Looks = 320_000_000
 // Filling the waits only puts the last touches to a plan, so it gets far less.
 pub const filling_allowance: Looks = 40_000_000
 
+pub const unlimited: Looks = Int.max_value()
+
 // This did best on made-up houses of 4 to 16 rooms.
 pub const usual_rounds = 6
 

@@ -15,11 +15,31 @@ const seed = 1
 // The heat is a share of a step's labor. This did best on made-up houses of 4 to 16 rooms.
 const heat_per_step = 0.3
 
-// With this many steps, more rounds gain far less than the same time spent on habits.
-const many_steps = 1000
-
 // How much of its own labor a coat with a pause is worth waiting for. The first only breaks ties.
 const likely_shares = [0.001, 0.25, 1.0]
+
+// What the search does for each sort of job. It anneals the first plan for `rounds`, and then fills
+// its waits for up to `filling`. Pauses change that in three ways.
+// - A coat with a pause may fit only part of the day. Keeping that part for it takes the same
+//   choice every day, which small changes to one order don't add up to. So habits are tried too.
+// - The crew may wait every day while most rooms are ready, which is too many moves to try. Other
+//   jobs have few such waits, so all of theirs are tried.
+// - With many steps, rounds after the first gain far less than the same time spent on habits.
+table Strategy      | rounds: Int         | filling: Looks           | tries_habits: Bool {
+  no_pauses         | effort.usual_rounds | effort.unlimited         | false
+  pauses            | effort.usual_rounds | effort.filling_allowance | true
+  large_with_pauses | 1                   | effort.filling_allowance | true
+}
+
+const steps_in_a_large_job = 1000
+
+// Habits settle most of a plan's order, so annealing has little left to do.
+const rounds_after_habits = 1
+
+fn strategy_for(first: Plan) -> Strategy {
+  if not first.job.has_pauses() { return :no_pauses }
+  if first.tasks.size < steps_in_a_large_job { :pauses } else { :large_with_pauses }
+}
 
 spec fn is_whole_plan(plan: Plan, job: Job, shifts: [Span]) -> Bool {
   identical(plan.job, job) and plan.shifts == shifts and rules.no_step_left_out(job, plan.tasks)
@@ -32,29 +52,25 @@ pub fn short_plan(job: Job, shifts: [Span]) -> Plan? {
 
   var rng = random.new(seed)
   first = try first_plan(job, shifts)
-  if not job.has_pauses() { return improve(first, effort.usual_rounds, edit rng) }
+  strategy = strategy_for(first)
+  best = improve(first, strategy.rounds, strategy.filling, edit rng)
+  if not strategy.tries_habits or never_waits(best) { return best }
 
-  best =
-    improve(first, if first.tasks.size < many_steps { effort.usual_rounds } else { 1 }, edit rng)
-  if shift_minutes_used(best) == job.labor_left() { return best }
-
-  // A coat with a pause may fit only part of the day. Keeping that part for it takes the same
-  // choice every day, which small changes to one order don't add up to.
   by_habit = plan_by_best_habits(job, shifts, edit rng) else return best
-  other = improve(by_habit, 1, edit rng)
+  other = improve(by_habit, rounds_after_habits, strategy.filling, edit rng)
   if other.end < best.end { other } else { best }
 }
 
 // Tries other orders, and then fills what waits it can.
-fn improve(take first: Plan, round_count: Int, edit rng: Rng) -> Plan {
+fn improve(take first: Plan, rounds: Int, filling: Looks, edit rng: Rng) -> Plan {
   proved require rules.no_step_left_out(first.job, first.tasks)
   claim is_whole_plan(result, old first.job, old first.shifts)
 
   tries = effort.orders_per_round(first)
   var best = first
-  for _ in 0..round_count { best = anneal(best, tries, edit rng) }
+  for _ in 0..rounds { best = anneal(best, tries, edit rng) }
 
-  fill_waits(best)
+  fill_waits(best, filling)
 }
 
 // Plans as a foreman would by eye. Whenever the crew is free, it goes to the room that's ready and
@@ -177,6 +193,8 @@ fn shift_minutes_used(plan: Plan) -> Int {
   total
 }
 
+fn never_waits(plan: Plan) -> Bool { shift_minutes_used(plan) == plan.job.labor_left() }
+
 // Simulated annealing: it makes small changes to the order, and at first keeps some that make the
 // plan a little longer, to get out of dead ends.
 fn anneal(take first: Plan, tries: Int, edit rng: Rng) -> Plan {
@@ -217,17 +235,13 @@ fn change(edit order: List<Size>, edit rng: Rng) {
 
 // Annealing only cares when the job ends, so it may leave the crew waiting while a room is ready.
 // This goes through the plan, and moves such work forward wherever the job then ends no later.
-fn fill_waits(take first: Plan) -> Plan {
+fn fill_waits(take first: Plan, allowance: Looks) -> Plan {
   proved require rules.no_step_left_out(first.job, first.tasks)
   claim is_whole_plan(result, old first.job, old first.shifts)
   claim result.end <= old first.end
 
-  // With pauses, the crew may wait every day while most rooms are ready, which is too many moves to
-  // try. Other jobs have few such waits, so all of theirs are tried.
-  var looks_left = if first.job.has_pauses() { effort.filling_allowance } else { Int.max_value() }
   cost = effort.of_laying_out(first)
-
-  var best = first
+  var best = first, looks_left = allowance
   var so_far = Plan.new(best.job, best.shifts, best.shifts[0].start)
   for position in 0..best.tasks.size {
     if looks_left <= 0 { break }

@@ -299,15 +299,22 @@ test "the room with the most ahead of it goes first, and the others fill its wai
 test "work that's ready moves into a wait" {
   job = job_of([[coat(1, 30), sand(1)], [coat(1, 1), sand(1)]])
   shifts = short_days(3)
-  plan = fill_waits(try lay_out(job, shifts, [0, 0, 1, 1]))
+  plan = fill_waits(try lay_out(job, shifts, [0, 0, 1, 1]), effort.unlimited)
   expect plan.tasks.map(task => (task.room, task.time.start)) == [(0, 0), (1, 1), (1, 3), (0, 31)]
+}
+
+test "a wait stays once the allowance for filling is spent" {
+  job = job_of([[coat(1, 30), sand(1)], [coat(1, 1), sand(1)]])
+  shifts = short_days(3)
+  expect order_of(fill_waits(try lay_out(job, shifts, [0, 0, 1, 1]), each(0, 1))) == [0, 0, 1, 1]
 }
 
 test "a wait stays if filling it would make the job end later" {
   // A coat in the second room would hold up the sanding next door, and the long coat after that.
   job = job_of([[coat(1, 2), sand(1), coat(1, 40), sand(1)], [coat(1, 30)]], [(0, 1)])
   shifts = short_days(9)
-  expect order_of(fill_waits(try lay_out(job, shifts, [0, 0, 0, 1, 0]))) == [0, 0, 0, 1, 0]
+  plan = fill_waits(try lay_out(job, shifts, [0, 0, 0, 1, 0]), effort.unlimited)
+  expect order_of(plan) == [0, 0, 0, 1, 0]
 }
 
 test "there's no plan if the shifts run out" {
