@@ -1,8 +1,8 @@
+import ./helpers { new_york }
+
 fn date(text: Str) -> Date { Date.parse(text) else panic("not a date") }
 
-fn new_york() -> Zone {
-  zone.parse_posix("EST5EDT,M3.2.0,M11.1.0") else panic("not a zone")
-}
+fn in_new_york() -> Zone { zone.parse_posix(new_york) else panic("not a zone") }
 
 fn in_utc(shifts: [Span]) -> List<Text> {
   shifts.map(shift => {
@@ -35,16 +35,16 @@ test "a day off has no shifts" {
 
 test "the weekend when the clocks go forward is an hour short" {
   calendar = Calendar { first_day: date("2027-03-13"), hours: week }
-  shifts = calendar.shifts(new_york(), 3)
+  shifts = calendar.shifts(in_new_york(), 3)
   expect shifts[1].start - shifts[0].end == 30 * 60
-  expect wall_time(shifts[1].start, new_york()).time.hour == 7
+  expect wall_time(shifts[1].start, in_new_york()).time.hour == 7
 }
 
 fn sunday_shifts(day: Str, start: MinuteOfDay, end: MinuteOfDay) -> List<Text> {
   require start < end
 
   calendar = Calendar { first_day: date(day), hours: [Hours { weekday: :sunday, start, end }] }
-  in_utc(calendar.shifts(new_york(), 1))
+  in_utc(calendar.shifts(in_new_york(), 1))
 }
 
 test "a shift that starts or ends as the clocks change stays inside the hours" {
@@ -65,16 +65,16 @@ test "a shift stops if the clocks jump out of its hours and back" {
 }
 
 test "shifts reach both ends of the calendar" {
-  expect Calendar { first_day: date("0000-01-01"), hours: week }.shifts(new_york(), 3).size == 3
-  expect Calendar { first_day: date("9999-12-19"), hours: week }.shifts(new_york(), 99).size == 2
+  expect Calendar { first_day: date("0000-01-01"), hours: week }.shifts(in_new_york(), 3).size == 3
+  expect Calendar { first_day: date("9999-12-19"), hours: week }.shifts(in_new_york(), 99).size == 2
 }
 
 // Zones, each with a date to look around. All but the first two change their clocks that day.
 table Place        | rule: Str                          | change: Str {
   utc              | "UTC0"                             | "2028-02-29"
   kathmandu        | "NPT-5:45"                         | "1970-01-01"
-  new_york_spring  | "EST5EDT,M3.2.0,M11.1.0"           | "2027-03-14"
-  new_york_fall    | "EST5EDT,M3.2.0,M11.1.0"           | "2027-11-07"
+  new_york_spring  | new_york                           | "2027-03-14"
+  new_york_fall    | new_york                           | "2027-11-07"
   havana_spring    | "CST5CDT,M3.2.0/0,M11.1.0/1"       | "2027-03-14"
   havana_fall      | "CST5CDT,M3.2.0/0,M11.1.0/1"       | "2027-11-07"
   santiago_fall    | "CLT4CLST,M9.1.6/24,M4.1.6/24"     | "2027-04-03"

@@ -1,4 +1,4 @@
-// Small jobs for the tests. Their minutes are few, so that a test can look at each one.
+// What the modules' tests share. The jobs' minutes are few, so that a test can look at each one.
 import ./job { Job, Room, Step }
 import ./units { Labor, Minutes, Span, Time }
 
@@ -22,3 +22,6 @@ pub fn job_of(rooms: [List<Step>], doors: [(Size, Size)] = []) -> Job {
 pub fn short_days(count: Size) -> List<Span> {
   List.filled_by(count, day => Span { start: day * 24, end: day * 24 + 8 })
 }
+
+// A value for TZ. In 2027 these clocks go forward on 14 March, and back on 7 November.
+pub const new_york = "EST5EDT,M3.2.0,M11.1.0"

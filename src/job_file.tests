@@ -1,4 +1,5 @@
 import random
+import ./helpers { new_york }
 import ./units { Minutes }
 
 const header = """
@@ -271,7 +272,7 @@ test "a done coat dries from its time, even if other lines come between or it ca
 }
 
 fn parse_in_new_york(start: Str, lines: Str) -> JobFile {
-  local = zone.parse_posix("EST5EDT,M3.2.0,M11.1.0") else panic("not a zone")
+  local = zone.parse_posix(new_york) else panic("not a zone")
   parse(header.replace("2027-01-11", start) + taped + lines, local)
 }
 

@@ -1,10 +1,36 @@
 // These tests run the real main on a simulated machine.
 import server/scenarios { CommandResult, run_command }
+import ./helpers { new_york }
 import ./values { minutes_text }
 
+fn with_tool(scene: fn()) { scenarios.run(main, autostart: false, scene) }
+
+// Plans a file that has just these parts, each of one line or more.
+fn run_job(parts: [Str], zone: Str = "UTC0") -> CommandResult {
+  run_command("TZ={zone} -", input: parts.join("\n"))
+}
+
+fn refusal(exit_code: u8, message: Str) -> CommandResult {
+  CommandResult { exit_code, stderr: "jointcoat: {message}\n" }
+}
+
+// This is a Monday.
+const usual_start = "start 2027-01-11"
+const usual_hours = "hours mon-fri 07:00-12:00 12:30-15:30"
+const usual_top = "{usual_start}\n{usual_hours}"
+
+// New York's clocks go forward on the Sunday after this.
+const friday_start = "start 2027-03-12"
+
+const tape_table = "dry tape 60% 18h"
+
+const hours_and_table = """
+  {usual_hours}
+  dry tape 40% 12h, 60% 18h, 80% 36h
+  dry finish 40% 4h, 60% 6h, 80% 20h
+  """
+
 const closet = """
-  start 2027-03-12
-  hours mon-fri 07:00-12:00 12:30-15:30
   dry tape 50% 63h, 90% 70h
   room Closet
     humidity 50%
@@ -12,11 +38,8 @@ const closet = """
     sand 1h
   """
 
-fn with_tool(scene: fn()) {
-  scenarios.run(main, autostart: false, files: [("closet.job", closet)], scene)
-}
-
 test "a plan shows each day's work, and when each coat is dry" with scenarios {
+  job = "{friday_start}\n{usual_hours}\n{closet}"
   expected = """
     Fri 2027-03-12
       07:00-12:00  5h  Closet  tape (1 of 2)
@@ -30,16 +53,17 @@ test "a plan shows each day's work, and when each coat is dry" with scenarios {
 
     """
   with_tool(() => {
+    scenarios.write_file("closet.job", job)
     expect run_command("closet.job") == CommandResult { stdout: expected }
-    expect run_command("-", input: closet) == CommandResult { stdout: expected }
+    expect run_command("-", input: job) == CommandResult { stdout: expected }
   })
 }
 
 test "a coat gets its full time when the clocks go forward" with scenarios {
   damp = closet.replace("humidity 50%", "humidity 90%")
   with_tool(() => {
-    expect run_command("-", input: damp).stdout.contains("11:30-12:00")
-    expect run_command("TZ=EST5EDT,M3.2.0,M11.1.0 -", input: damp).stdout
+    expect run_job([friday_start, usual_hours, damp]).stdout.contains("11:30-12:00")
+    expect run_job([friday_start, usual_hours, damp], new_york).stdout
       .contains("12:30-13:30  1h  Closet  sand")
   })
 }
@@ -66,8 +90,7 @@ test "a time that the clocks show twice says which it is" with scenarios {
 
     """
   with_tool(() => {
-    expect run_command("TZ=EST5EDT,M3.2.0,M11.1.0 -", input: night)
-      == CommandResult { stdout: expected }
+    expect run_job([night], new_york) == CommandResult { stdout: expected }
   })
 }
 
@@ -89,63 +112,55 @@ test "a comment that ends with a lone CR doesn't hide the door on the next line"
     """
 
   with_tool(() => {
-    expect run_command("-", input: suite.replace("yet.\n", "yet.\r"))
-      == run_command("-", input: suite)
+    expect run_job([suite.replace("yet.\n", "yet.\r")]) == run_job([suite])
   })
 }
 
 test "a night shift runs through midnight" with scenarios {
-  nights = closet.replace("mon-fri 07:00-12:00 12:30-15:30", "mon-sun 00:00-04:00 22:00-24:00")
+  nights = "hours mon-sun 00:00-04:00 22:00-24:00"
   with_tool(() => {
-    expect run_command("-", input: nights).stdout.contains("22:00-24:00  2h  Closet  tape (2 of 2)")
+    expect run_job([friday_start, nights, closet]).stdout
+      .contains("22:00-24:00  2h  Closet  tape (2 of 2)")
   })
 }
 
 test "the calendar's first morning is printed as it is, east of Greenwich too" with scenarios {
-  ancient = closet.replace("2027-03-12", "0000-01-01").replace("mon-fri", "mon-sun")
+  every_day = usual_hours.replace("mon-fri", "mon-sun")
   with_tool(() => {
-    expect run_command("TZ=JST-9 -", input: ancient).stdout
+    expect run_job(["start 0000-01-01", every_day, closet], "JST-9").stdout
       .starts_with("Sat 0000-01-01\n  07:00-12:00  5h")
   })
 }
 
 test "a job may take months" with scenarios {
   with_tool(() => {
-    expect run_command("-", input: closet.replace("63h", "4800h")).stdout
+    expect run_job([friday_start, usual_hours, closet.replace("63h", "4800h")]).stdout
       .ends_with("Work ends Tue 2027-09-28 14:30, after 7h of labor and 1136h of waiting.\n")
   })
 }
 
-fn refusal(exit_code: u8, message: Str) -> CommandResult {
-  CommandResult { exit_code, stderr: "jointcoat: {message}\n" }
-}
-
 test "a job that can't be planned prints why, and no plan" with scenarios {
   with_tool(() => {
-    expect run_command("-", input: closet + "\nadjoins Hall")
+    expect run_job([friday_start, usual_hours, closet, "adjoins Hall"])
       == refusal(1, `line 8: there's no room named "Hall"`)
     expect run_command("-") == refusal(1, `the job file has no "start" line`)
-    expect run_command("-", input: closet.replace("2027-03-12", "9999-12-24"))
+    expect run_job(["start 9999-12-24", usual_hours, closet])
       == refusal(1, "the job runs to the end of the year 9999")
     expect run_command("x") == refusal(2, `"x": no such file or folder`)
-    expect run_command("TZ=Nowhere closet.job").exit_code == 2
+    expect run_job([friday_start, usual_hours, closet], "Nowhere").exit_code == 2
     expect run_command("").exit_code == 2
   })
 }
 
-// The hours begin on line 2.
-fn run_den(hours: Str) -> CommandResult {
-  rest = "dry tape 60% 18h\nroom Den\nhumidity 50%\ncoat tape 2h\nsand 1h\n"
-  run_command("-", input: "start 2027-01-11\n{hours}\n{rest}")
-}
+const den_job = "{tape_table}\nroom Den\nhumidity 50%\ncoat tape 2h\nsand 1h"
 
 test "a time that could be morning or afternoon gets no plan" with scenarios {
   with_tool(() => {
-    expect run_den("hours mon-fri 7:00-12:00 1:00-3:30")
+    expect run_job([usual_start, "hours mon-fri 7:00-12:00 1:00-3:30", den_job])
       == refusal(1, "line 2: 1:00 could be morning or afternoon. Write 01:00 or 13:00")
-    expect run_den("hours mon-fri 7:00-3:30")
+    expect run_job([usual_start, "hours mon-fri 7:00-3:30", den_job])
       == refusal(1, "line 2: 3:30 could be morning or afternoon. Write 03:30 or 15:30")
-    expect run_den("hours mon-fri 7:00-12:00\nhours sat 5:59-8:00")
+    expect run_job([usual_start, "hours mon-fri 7:00-12:00\nhours sat 5:59-8:00", den_job])
       == refusal(1, "line 3: 5:59 could be morning or afternoon. Write 05:59 or 17:59")
   })
 }
@@ -164,18 +179,19 @@ test "hours from 6:00 on need no leading zero, and ranges may touch" with scenar
 
     """
   with_tool(() => {
-    expect run_den("hours mon-fri 6:00-9:00 9:00-12:00") == CommandResult { stdout: expected }
+    expect run_job([usual_start, "hours mon-fri 6:00-9:00 9:00-12:00", den_job])
+      == CommandResult { stdout: expected }
   })
 }
 
 test "hours that are out of order get no plan" with scenarios {
   advice = "Write hours in order on a 24-hour clock, and give those after midnight to the next day"
   with_tool(() => {
-    expect run_den("hours mon-fri 22:00-24:00 00:00-06:00")
+    expect run_job([usual_start, "hours mon-fri 22:00-24:00 00:00-06:00", den_job])
       == refusal(1, "line 2: 00:00-06:00 comes before 22:00-24:00. {advice}")
-    expect run_den("hours mon-fri 07:00-12:00 01:00-03:30")
+    expect run_job([usual_start, "hours mon-fri 07:00-12:00 01:00-03:30", den_job])
       == refusal(1, "line 2: 01:00-03:30 comes before 07:00-12:00. {advice}")
-    expect run_den("hours mon-fri 07:00-12:00 06:00-08:00")
+    expect run_job([usual_start, "hours mon-fri 07:00-12:00 06:00-08:00", den_job])
       == refusal(1, "line 2: 06:00-08:00 overlaps other hours on monday")
   })
 }
@@ -194,13 +210,9 @@ test "a night shift on two lines begins in the evening, whichever line is first"
     """
   (evenings, mornings) = ("hours mon-fri 22:00-24:00", "hours tue-sat 0:00-05:00")
   with_tool(() => {
-    expect run_den("{evenings}\n{mornings}") == CommandResult { stdout: expected }
-    expect run_den("{mornings}\n{evenings}") == CommandResult { stdout: expected }
+    expect run_job([usual_start, evenings, mornings, den_job]) == CommandResult { stdout: expected }
+    expect run_job([usual_start, mornings, evenings, den_job]) == CommandResult { stdout: expected }
   })
-}
-
-fn run_closet_from(start: Str) -> CommandResult {
-  run_command("-", input: closet.replace("2027-03-12", start))
 }
 
 test "no work or waiting comes before the start's time" with scenarios {
@@ -212,57 +224,57 @@ test "no work or waiting comes before the start's time" with scenarios {
     Mon 2027-03-15
     """
   with_tool(() => {
-    expect run_closet_from("2027-03-12 11:00").stdout.starts_with(expected)
-    expect run_closet_from("2027-03-12 {each("00:00", "7:00")}") == run_closet_from("2027-03-12")
-    expect run_closet_from("2027-03-11 {each("15:30", "24:00")}") == run_closet_from("2027-03-12")
+    from_midnight = run_job([friday_start, usual_hours, closet])
+    expect run_job(["start 2027-03-12 11:00", usual_hours, closet]).stdout.starts_with(expected)
+    expect run_job(["start 2027-03-12 {each("00:00", "7:00")}", usual_hours, closet])
+      == from_midnight
+    expect run_job(["start 2027-03-11 {each("15:30", "24:00")}", usual_hours, closet])
+      == from_midnight
   })
 }
 
 test "a start's time is written as in hours" with scenarios {
   with_tool(() => {
-    expect run_closet_from("2027-03-12 2:30")
+    expect run_job(["start 2027-03-12 2:30", usual_hours, closet])
       == refusal(1, "line 1: 2:30 could be morning or afternoon. Write 02:30 or 14:30")
-    expect run_closet_from("2027-03-12 24:01")
+    expect run_job(["start 2027-03-12 24:01", usual_hours, closet])
       == refusal(1, `line 1: expected a time on a 24-hour clock such as 15:30, but found "24:01"`)
-    expect run_closet_from("2027-03-12 10:00 am")
+    expect run_job(["start 2027-03-12 10:00 am", usual_hours, closet])
       == refusal(1, "line 1: write this as: start 2027-01-11")
-    expect run_closet_from("9999-12-31{each("", " 24:00")}")
+    expect run_job(["start 9999-12-31{each("", " 24:00")}", usual_hours, closet])
       == refusal(1, "the job runs to the end of the year 9999")
   })
 }
 
-// Returns the first row's times, for a crew that works these hours every day.
-fn first_row(rule: Str, start: Str, hours: Str = "00:00-24:00") -> Text {
-  job = "start {start}\nhours mon-sun {hours}\nroom Den\nhumidity 50%\nsand 10m"
-  run_command("TZ={rule} -", input: job).stdout.lines()[1].cut_text("  10m").0.trim()
+const quick_sanding = "room Den\nhumidity 50%\nsand 10m"
+
+// Returns the times of the first row, in a plan of `quick_sanding`.
+fn first_times(result: CommandResult) -> Text {
+  result.stdout.lines()[1].cut_text("  10m").0.trim()
 }
 
 test "a start that the clocks skip or show twice is the later moment" with scenarios {
+  (always_open, havana) = ("hours mon-sun 00:00-24:00", "CST5CDT,M3.2.0/0,M11.1.0/1")
+  (zone, start, times) = each(
+    (new_york, "start 2027-03-14 02:30", "03:30-03:40"),
+    (new_york, "start 2027-11-07 01:30", "01:30 (2nd)-01:40 (2nd)"),
+    (havana, "start 2027-11-07", "00:00 (2nd)-00:10 (2nd)"),
+  )
+
   with_tool(() => {
-    expect first_row("EST5EDT,M3.2.0,M11.1.0", "2027-03-14 02:30") == "03:30-03:40"
-    expect first_row("EST5EDT,M3.2.0,M11.1.0", "2027-11-07 01:30") == "01:30 (2nd)-01:40 (2nd)"
-    expect first_row("CST5CDT,M3.2.0/0,M11.1.0/1", "2027-11-07") == "00:00 (2nd)-00:10 (2nd)"
+    expect first_times(run_job([start, always_open, quick_sanding], zone)) == times
   })
 }
 
 test "a start with no time has the whole day, even if the clocks skip midnight" with scenarios {
   // On 10 April these clocks go from 23:30 to 00:30.
-  rule = "AAA0BBB,J100/23:30,J300"
+  zone = "AAA0BBB,J100/23:30,J300"
+  hours = "hours mon-sun 00:30-08:00"
   with_tool(() => {
-    expect first_row(rule, "2027-04-11", "00:30-08:00") == "00:30-00:40"
-    expect first_row(rule, "2027-04-11 00:00", "00:30-08:00") == "01:00-01:10"
+    expect first_times(run_job(["start 2027-04-11", hours, quick_sanding], zone)) == "00:30-00:40"
+    expect first_times(run_job(["start 2027-04-11 00:00", hours, quick_sanding], zone))
+      == "01:00-01:10"
   })
-}
-
-// The rooms begin on line 5.
-fn run_from(start: Str, rooms: Str) -> CommandResult {
-  rest = """
-    hours mon-fri 07:00-12:00 12:30-15:30
-    dry tape 40% 12h, 60% 18h, 80% 36h
-    dry finish 40% 4h, 60% 6h, 80% 20h
-    """
-
-  run_command("-", input: "start {start}\n{rest}\n{rooms}\n")
 }
 
 test "a done coat holds up sanding next door, and the days may begin with waits" with scenarios {
@@ -293,7 +305,8 @@ test "a done coat holds up sanding next door, and the days may begin with waits"
 
     """
   with_tool(() => {
-    expect run_from("2027-01-12 10:00", rooms) == CommandResult { stdout: expected }
+    expect run_job(["start 2027-01-12 10:00", hours_and_table, rooms])
+      == CommandResult { stdout: expected }
   })
 }
 
@@ -321,7 +334,8 @@ test "a done coat holds up its room, though the coat on top of it is dry" with s
 
     """
   with_tool(() => {
-    expect run_from("2027-01-12 12:15", rooms) == CommandResult { stdout: expected }
+    expect run_job(["start 2027-01-12 12:15", hours_and_table, rooms])
+      == CommandResult { stdout: expected }
   })
 }
 
@@ -349,7 +363,8 @@ test "a job that's all done lists what's still wet, and no days" with scenarios 
 
     """
   with_tool(() => {
-    expect run_from("2027-01-12 12:00", rooms) == CommandResult { stdout: expected }
+    expect run_job(["start 2027-01-12 12:00", hours_and_table, rooms])
+      == CommandResult { stdout: expected }
   })
 }
 
@@ -357,18 +372,18 @@ const den = "room Den\nhumidity 60%\ncoat tape 2h"
 
 test "with nothing wet and no work left, that's all that's printed" with scenarios {
   with_tool(() => {
-    expect run_from("2027-01-12 06:00", "{den}\ndone 2027-01-11 12:00")
+    expect run_job(["start 2027-01-12 06:00", hours_and_table, den, "done 2027-01-11 12:00"])
       == CommandResult { stdout: "No work is left.\n" }
   })
 }
 
 test "a mistake in a done line gets no plan" with scenarios {
   with_tool(() => {
-    expect run_from("2027-01-11", "{den}\ndone 2027-01-11 09:00\nsand 1h")
+    expect run_job(["start 2027-01-11", hours_and_table, den, "done 2027-01-11 09:00\nsand 1h"])
       == refusal(1, "line 8: 2027-01-11 09:00 is after the start, which is 2027-01-11 00:00")
-    expect run_from("2027-01-12", "{den}\ndone 2027-01-11 2:30\nsand 1h")
+    expect run_job(["start 2027-01-12", hours_and_table, den, "done 2027-01-11 2:30\nsand 1h"])
       == refusal(1, "line 8: 2:30 could be morning or afternoon. Write 02:30 or 14:30")
-    expect run_from("9999-12-24 12:00", "{den}\ndone 9999-12-24 12:00")
+    expect run_job(["start 9999-12-24 12:00", hours_and_table, den, "done 9999-12-24 12:00"])
       == refusal(1, "the job runs to the end of the year 9999")
   })
 }
@@ -401,7 +416,8 @@ test "a begun coat comes first, and a begun sanding is like any other" with scen
 
     """
   with_tool(() => {
-    expect run_from("2027-01-12", rooms) == CommandResult { stdout: expected }
+    expect run_job(["start 2027-01-12", hours_and_table, rooms])
+      == CommandResult { stdout: expected }
   })
 }
 
@@ -449,27 +465,28 @@ test "begun coats go in the file's order, each as soon as its room is dry" with 
 
     """
   with_tool(() => {
-    expect run_from("2027-01-12 07:00", rooms) == CommandResult { stdout: expected }
+    expect run_job(["start 2027-01-12 07:00", hours_and_table, rooms])
+      == CommandResult { stdout: expected }
   })
 }
 
 test "a begun step's rows count only the parts that are left" with scenarios {
   with_tool(() => {
-    expect run_from("2027-01-12 11:30", "{den}\nleft 1h").stdout.contains("30m  Den  tape (2 of 2)")
+    expect run_job(["start 2027-01-12 11:30", hours_and_table, den, "left 1h"]).stdout
+      .contains("30m  Den  tape (2 of 2)")
   })
 }
 
 test "a step can't be done while the one before it is only begun" with scenarios {
+  lines = "left 30m\nsand 1h\ndone 2027-01-12 09:00"
   with_tool(() => {
-    expect run_from("2027-01-13", "{den}\nleft 30m\nsand 1h\ndone 2027-01-12 09:00")
+    expect run_job(["start 2027-01-13", hours_and_table, den, lines])
       == refusal(1, `line 10: an earlier step of "Den", on line 7, isn't done`)
   })
 }
 
 test "a coat that can't be finished today waits for the next working day" with scenarios {
   job = """
-    start 2027-01-15 14:00
-    hours mon-fri 07:00-12:00 12:30-15:30
     off 2027-01-18
     dry skim 60% 4h
     pause skim 30m
@@ -493,14 +510,13 @@ test "a coat that can't be finished today waits for the next working day" with s
 
     """
   with_tool(() => {
-    expect run_command("-", input: job) == CommandResult { stdout: expected }
+    expect run_job(["start 2027-01-15 14:00", usual_hours, job])
+      == CommandResult { stdout: expected }
   })
 }
 
 test "a coat may stop for exactly as long as its pause line says" with scenarios {
   job = """
-    start 2027-01-11 11:00
-    hours mon-fri 07:00-12:00 12:30-15:30
     dry skim 60% 4h
     pause skim 30m
     room Den
@@ -517,15 +533,14 @@ test "a coat may stop for exactly as long as its pause line says" with scenarios
 
     """
   with_tool(() => {
-    expect run_command("-", input: job) == CommandResult { stdout: expected }
+    expect run_job(["start 2027-01-11 11:00", usual_hours, job])
+      == CommandResult { stdout: expected }
   })
 }
 
 test "a coat waits for the end of a lunch that's a minute too long, and other types don't"
     with scenarios {
   job = """
-    start 2027-01-11 11:00
-    hours mon-fri 07:00-12:00 12:30-15:30
     dry hot mud 60% 30m
     dry tape 60% 18h
     room Den
@@ -549,14 +564,13 @@ test "a coat waits for the end of a lunch that's a minute too long, and other ty
 
     """
   with_tool(() => {
-    expect run_command("-", input: job) == CommandResult { stdout: expected }
+    expect run_job(["start 2027-01-11 11:00", usual_hours, job])
+      == CommandResult { stdout: expected }
   })
 }
 
 test "a coat that's put off isn't wet, so the crew may sand next door" with scenarios {
   job = """
-    start 2027-01-11 14:00
-    hours mon-fri 07:00-12:00 12:30-15:30
     dry skim 60% 1h
     pause skim 1h
     room Den
@@ -583,7 +597,8 @@ test "a coat that's put off isn't wet, so the crew may sand next door" with scen
 
     """
   with_tool(() => {
-    expect run_command("-", input: job) == CommandResult { stdout: expected }
+    expect run_job(["start 2027-01-11 14:00", usual_hours, job])
+      == CommandResult { stdout: expected }
   })
 }
 
@@ -610,15 +625,11 @@ test "ranges that touch at midnight have no stop between them" with scenarios {
     Work ends Wed 2027-01-13 01:00, after 3h of labor and 2h of waiting.
 
     """
-  with_tool(() => {
-    expect run_command("-", input: job) == CommandResult { stdout: expected }
-  })
+  with_tool(() => { expect run_job([job]) == CommandResult { stdout: expected } })
 }
 
 test "a begun coat may still stop for the night, but the next coat may not" with scenarios {
   job = """
-    start 2027-01-11 15:00
-    hours mon-fri 07:00-12:00 12:30-15:30
     dry skim 60% 3h
     pause skim 0m
     room Den
@@ -641,48 +652,25 @@ test "a begun coat may still stop for the night, but the next coat may not" with
 
     """
   with_tool(() => {
-    expect run_command("-", input: job) == CommandResult { stdout: expected }
+    expect run_job(["start 2027-01-11 15:00", usual_hours, job])
+      == CommandResult { stdout: expected }
   })
 }
 
 test "a mistake in a pause line gets no plan" with scenarios {
-  top = "start 2027-01-11\nhours mon-fri 07:00-12:00 12:30-15:30"
   (dry, room) = ("dry skim 60% 4h", "room Den\nhumidity 50%\ncoat skim 2h\n")
   with_tool(() => {
-    expect run_command("-", input: "{top}\n{dry}\npause skin 30m\n{room}")
+    expect run_job([usual_top, dry, "pause skin 30m", room])
       == refusal(1, `line 4: there's no dry line for "skin"`)
-    expect run_command("-", input: "{top}\npause skim 30m\n{dry}\npause SKIM 30m\n{room}")
+    expect run_job([usual_top, "pause skim 30m", dry, "pause SKIM 30m", room])
       == refusal(1, `line 5: "SKIM" already has a pause, on line 3`)
   })
 }
 
-// Plans a coat that may not stop at all.
-fn run_skim(start: Str, hours: Str, steps: Str, rule: Str = "UTC0") -> CommandResult {
-  rest = "dry skim 60% 4h\npause skim 0m\nroom Den\nhumidity 50%\n{steps}"
-  run_command("TZ={rule} -", input: "start {start}\nhours {hours}\n{rest}")
-}
+// A room that has no steps yet, and whose skim coats may not stop at all.
+const den_to_skim = "dry skim 60% 4h\npause skim 0m\nroom Den\nhumidity 50%"
 
-test "a coat that the hours never let the crew finish gets no plan" with scenarios {
-  set_time_limit(120s)
-  message = `"skim" takes 5h01m in "Den", and the hours never allow that without a stop of `
-    + "more than 0m. Change the hours or its pause line"
-  with_tool(() => {
-    expect run_skim("2027-01-11", "mon 07:00-12:00 12:30-15:30", "coat skim 5h\ncoat skim 5h1m")
-      == refusal(1, message)
-    expect run_skim("9999-12-24 11:00", "mon-sun 07:00-12:00", "coat skim 2h")
-      == refusal(1, "the job runs to the end of the year 9999")
-  })
-}
-
-test "a coat that's done or begun needn't fit between two stops" with scenarios {
-  steps = "coat skim 9h\ndone 2027-01-08 12:00\ncoat skim 9h\nleft 6h"
-  with_tool(() => {
-    expect run_skim("2027-01-11", "mon-fri 07:00-12:00", steps).stdout
-      .ends_with("Work ends Tue 2027-01-12 08:00, after 6h of labor and 0m of waiting.\n")
-  })
-}
-
-const new_york = "EST5EDT,M3.2.0,M11.1.0"
+const every_night = "hours mon-sun 00:00-06:00 22:00-24:00"
 
 fn skim_refusal(labor: Str, pause: Str = "0m") -> CommandResult {
   message = "\"skim\" takes {labor} in \"Den\", and the hours never allow that without a stop of "
@@ -690,15 +678,35 @@ fn skim_refusal(labor: Str, pause: Str = "0m") -> CommandResult {
   refusal(1, message)
 }
 
+test "a coat that the hours never let the crew finish gets no plan" with scenarios {
+  set_time_limit(120s)
+  mondays = usual_hours.replace("mon-fri", "mon")
+  mornings = "hours mon-sun 07:00-12:00"
+  with_tool(() => {
+    expect run_job([usual_start, mondays, den_to_skim, "coat skim 5h", "coat skim 5h1m"])
+      == skim_refusal("5h01m")
+    expect run_job(["start 9999-12-24 11:00", mornings, den_to_skim, "coat skim 2h"])
+      == refusal(1, "the job runs to the end of the year 9999")
+  })
+}
+
+test "a coat that's done or begun needn't fit between two stops" with scenarios {
+  steps = "coat skim 9h\ndone 2027-01-08 12:00\ncoat skim 9h\nleft 6h"
+  with_tool(() => {
+    expect run_job([usual_start, "hours mon-fri 07:00-12:00", den_to_skim, steps]).stdout
+      .ends_with("Work ends Tue 2027-01-12 08:00, after 6h of labor and 0m of waiting.\n")
+  })
+}
+
 test "a coat that only a change of the clocks would allow gets no plan" with scenarios {
   days = "hours mon-sun 07:00-15:30\ndry skim 60% 6h\npause skim 15h\nroom Den\nhumidity 60%"
-  start = each("2027-01-11", "2027-03-13", "2027-11-06 22:00")
+  start = each(usual_start, "start 2027-03-13", "start 2027-11-06 22:00")
   with_tool(() => {
-    expect run_skim(start, "sun 00:00-04:00", "coat skim 5h", new_york) == skim_refusal("5h")
-    expect run_skim(start, "mon-sun 00:00-06:00 22:00-24:00", "coat skim 8h30m", new_york)
+    expect run_job([start, "hours sun 00:00-04:00", den_to_skim, "coat skim 5h"], new_york)
+      == skim_refusal("5h")
+    expect run_job([start, every_night, den_to_skim, "coat skim 8h30m"], new_york)
       == skim_refusal("8h30m")
-    expect run_command("TZ={new_york} -", input: "start {start}\n{days}\ncoat skim 10h")
-      == skim_refusal("10h", "15h")
+    expect run_job([start, days, "coat skim 10h"], new_york) == skim_refusal("10h", "15h")
   })
 }
 
@@ -749,9 +757,9 @@ test "the longest coat that ordinary weeks allow gets a plan, and a longer one n
     .filled_by(400, at => at + 1)
     .partition_point(labor => some_week_allows(worked, labor, pause))
   with_tool(() => {
-    expect run_command("TZ={new_york} -", input: "{job} {longest}h").exit_code == 0
+    expect run_job(["{job} {longest}h"], new_york).exit_code == 0
     if longest < 400 {
-      expect run_command("TZ={new_york} -", input: "{job} {longest}h1m")
+      expect run_job(["{job} {longest}h1m"], new_york)
         == skim_refusal("{longest}h01m", minutes_text(pause * 60))
     }
   })
@@ -760,7 +768,7 @@ test "the longest coat that ordinary weeks allow gets a plan, and a longer one n
 test "of the coats that ordinary weeks never allow, the first in the file is named" with scenarios {
   steps = "coat skim 8h\ncoat skim 8h30m\nroom Shop\nhumidity 60%\ncoat skim 12h"
   with_tool(() => {
-    expect run_skim("2027-01-11", "mon-sun 00:00-06:00 22:00-24:00", steps, each(new_york, "UTC0"))
+    expect run_job([usual_start, every_night, den_to_skim, steps], each(new_york, "UTC0"))
       == skim_refusal("8h30m")
   })
 }
@@ -768,23 +776,24 @@ test "of the coats that ordinary weeks never allow, the first in the file is nam
 test "a coat may take a whole night shift, and a begun one may take more" with scenarios {
   steps = "coat skim 10h\nleft 8h30m\ncoat skim 8h"
   with_tool(() => {
-    expect run_skim("2027-01-11", "mon-sun 00:00-06:00 22:00-24:00", steps).stdout
+    expect run_job([usual_start, every_night, den_to_skim, steps]).stdout
       .ends_with("Work ends Wed 2027-01-13 06:00, after 16h30m of labor and 5h30m of waiting.\n")
   })
 }
 
 test "a coat that ordinary weeks allow gets no plan if the clocks always stop it" with scenarios {
   set_time_limit(120s)
+  hours = "hours mon-sun 00:00-01:30 01:30-24:00"
   with_tool(() => {
-    expect run_skim("2027-01-11", "mon-sun 00:00-01:30 01:30-24:00", "coat skim 9000h", new_york)
+    expect run_job([usual_start, hours, den_to_skim, "coat skim 9000h"], new_york)
       == skim_refusal("9000h")
   })
 }
 
 test "an hour that's lost between two ranges when the clocks change is a stop" with scenarios {
-  hours = "sun 00:00-01:30 01:30-04:00"
+  hours = "hours sun 00:00-01:30 01:30-04:00"
   with_tool(() => {
-    expect run_skim("2027-11-07", hours, "coat skim 2h", "EST5EDT,M3.2.0,M11.1.0").stdout
+    expect run_job(["start 2027-11-07", hours, den_to_skim, "coat skim 2h"], new_york).stdout
       .contains("01:30 (2nd)-03:30     2h  Den     skim")
   })
 }
@@ -795,21 +804,14 @@ test "the help lists the pause line" with scenarios {
   })
 }
 
-const usual_top = "start 2027-01-11\nhours mon-fri 07:00-12:00 12:30-15:30"
-
-// These lines begin on line 4.
-fn run_with_tape(lines: Str) -> CommandResult {
-  run_command("-", input: "{usual_top}\ndry tape 60% 18h\n{lines}\n")
-}
-
 const taped_den = "room Den\nhumidity 60%\ncoat tape 1h"
 
 test "a door that's written in a room's name gets no plan" with scenarios {
   (message, sanded) = (`put "adjoins" on a line of its own`, "humidity 60%\nsand 1h")
   with_tool(() => {
-    expect run_with_tape("{taped_den}\nroom Hall adjoins Den\n{sanded}")
+    expect run_job([usual_top, tape_table, taped_den, "room Hall adjoins Den", sanded])
       == refusal(1, "line 7: {message}")
-    expect run_with_tape("room Hall (Adjoins Den, Bath)\n{sanded}\n{taped_den}")
+    expect run_job([usual_top, tape_table, "room Hall (Adjoins Den, Bath)", sanded, taped_den])
       == refusal(1, "line 4: {message}")
   })
 }
@@ -818,8 +820,10 @@ test "sanding that's written as a coat gets no plan" with scenarios {
   message = "sanding isn't a coat. Write it under its room as: sand 45m"
   hall = "room Hall\nadjoins Den\nhumidity 60%\ncoat sand 1h"
   with_tool(() => {
-    expect run_with_tape("dry sand 100% 0m\n{taped_den}\n{hall}") == refusal(1, "line 4: {message}")
-    expect run_with_tape("{taped_den}\ncoat Sanding 1h") == refusal(1, "line 7: {message}")
+    expect run_job([usual_top, tape_table, "dry sand 100% 0m", taped_den, hall])
+      == refusal(1, "line 4: {message}")
+    expect run_job([usual_top, tape_table, taped_den, "coat Sanding 1h"])
+      == refusal(1, "line 7: {message}")
   })
 }
 
@@ -843,13 +847,20 @@ test "a sand finish is a coat, and an adjoining bath is a room" with scenarios {
 
     """
   with_tool(() => {
-    expect run_command("-", input: "{usual_top}\n{job}") == CommandResult { stdout: expected }
+    expect run_job([usual_top, job]) == CommandResult { stdout: expected }
   })
 }
 
-fn run_still_wet(room: Str, coat: Str) -> CommandResult {
-  steps = "coat {coat} 2h\ndone 2027-01-11 15:00\ncoat {coat} 1h"
-  run_from("2027-01-12", "dry {coat} 60% 18h\nroom {room}\nhumidity 60%\n{steps}")
+// A room whose first coat is done, and is still wet on the morning of 12 January.
+fn half_coated(room: Str, coat: Str) -> Text {
+  """
+    dry {coat} 60% 18h
+    room {room}
+    humidity 60%
+    coat {coat} 2h
+    done 2027-01-11 15:00
+    coat {coat} 1h
+    """
 }
 
 test "an escape or a bell in a name doesn't reach the terminal" with scenarios {
@@ -863,20 +874,23 @@ test "an escape or a bell in a name doesn't reach the terminal" with scenarios {
     Work ends Tue 2027-01-12 10:00, after 1h of labor and 2h of waiting.
 
     """
+  room = half_coated("D\u{1b}[2Jen", "ta\u{7}pe")
   with_tool(() => {
-    expect run_still_wet("D\u{1b}[2Jen", "ta\u{7}pe") == CommandResult { stdout: expected }
+    expect run_job(["start 2027-01-12", hours_and_table, room])
+      == CommandResult { stdout: expected }
   })
 }
 
 test "a name is the same in a Still wet line as in a row, and is safe in a message" with scenarios {
   odd = each("\u{0}", "\u{1b}", "\u{7f}", "\u{9b}", "\u{61c}", "\u{200e}", "\u{202e}", "\u{2066}")
   with_tool(() => {
-    lines = run_still_wet("D{odd}en", "m{odd}ud").stdout.lines().map(line => "{line}")
+    planned = run_job(["start 2027-01-12", hours_and_table, half_coated("D{odd}en", "m{odd}ud")])
+    lines = planned.stdout.lines()
     row = lines[4].words().list()
     expect lines[0].starts_with("Still wet: {row[2]} {row[3]}, until")
     expect not lines.any(line => line.contains(odd))
 
-    refused = run_with_tape("room D{odd}en")
+    refused = run_job([usual_top, tape_table, "room D{odd}en"])
     expect refused.exit_code == 1 and not refused.stderr.contains(odd)
   })
 }
@@ -888,7 +902,7 @@ test "the crew skims each morning and tapes each afternoon" with scenarios {
   }
 
   with_tool(() => {
-    expect run_with_tape(job).stdout.contains("Work ends Mon 2027-01-25 12:00")
+    expect run_job([usual_top, tape_table, job]).stdout.contains("Work ends Mon 2027-01-25 12:00")
   })
 }
 
@@ -896,8 +910,7 @@ test "a job file with a day off gets its plan, by the table for each room's humi
     with scenarios {
   house = """
     # Two rooms, and Wednesday off.
-    start 2027-01-11
-    hours mon-fri 07:00-12:00 12:30-15:30
+    {usual_top}
     off 2027-01-13
     dry tape 40% 12h, 60% 18h, 80% 36h
     dry finish 40% 4h, 60% 6h, 80% 20h
@@ -945,8 +958,6 @@ test "a job file with a day off gets its plan, by the table for each room's humi
 
 test "coats that may not stop each get a morning or an afternoon of their own" with scenarios {
   job = """
-    start 2027-01-11
-    hours mon-fri 07:00-12:00 12:30-15:30
     dry tape 40% 12h, 60% 18h, 80% 36h
     dry skim 40% 2h, 60% 6h, 80% 10h
     pause tape 0m
@@ -987,7 +998,7 @@ test "coats that may not stop each get a morning or an afternoon of their own" w
 
     """
   with_tool(() => {
-    expect run_command("-", input: job) == CommandResult { stdout: expected }
+    expect run_job([usual_top, job]) == CommandResult { stdout: expected }
   })
 }
 
@@ -1033,9 +1044,7 @@ test "a coat that fits only on a Saturday waits until one isn't a day off" with 
     Work ends Sat 2027-02-20 13:00, after 6h of labor and 30h of waiting.
 
     """
-  with_tool(() => {
-    expect run_command("-", input: job) == CommandResult { stdout: expected }
-  })
+  with_tool(() => { expect run_job([job]) == CommandResult { stdout: expected } })
 }
 
 const short_tape_table = "dry tape 40% 12h, 60% 18h"
@@ -1044,17 +1053,16 @@ test "a room that's damper than its coat's table gets no plan" with scenarios {
   bath = "room Bath\nhumidity 61%\ncoat tape 1h"
   message = `the table for "tape" doesn't reach 61%. Add a time for that or above`
   with_tool(() => {
-    expect run_command("-", input: "{usual_top}\n{short_tape_table}\n{bath}")
-      == refusal(1, "line 6: {message}")
+    expect run_job([usual_top, short_tape_table, bath]) == refusal(1, "line 6: {message}")
   })
 }
 
 test "of an unknown pause and an unknown door, the earlier is reported" with scenarios {
   room = "room Den\nhumidity 50%\nadjoins Hall\ncoat tape 1h"
   with_tool(() => {
-    expect run_command("-", input: "{usual_top}\n{short_tape_table}\npause skim 30m\n{room}")
+    expect run_job([usual_top, short_tape_table, "pause skim 30m", room])
       == refusal(1, `line 4: there's no dry line for "skim"`)
-    expect run_command("-", input: "{usual_top}\n{short_tape_table}\n{room}\npause skim 30m")
+    expect run_job([usual_top, short_tape_table, room, "pause skim 30m"])
       == refusal(1, `line 6: there's no room named "Hall"`)
   })
 }
@@ -1062,7 +1070,7 @@ test "of an unknown pause and an unknown door, the earlier is reported" with sce
 test "a repeated humidity is reported before its type being sanding" with scenarios {
   lines = "dry sand 60% 1h, 60% 2h\nroom Den\nhumidity 50%\ncoat tape 1h"
   with_tool(() => {
-    expect run_command("-", input: "{usual_top}\n{short_tape_table}\n{lines}")
+    expect run_job([usual_top, short_tape_table, lines])
       == refusal(1, `line 4: "sand" already has a drying time for 60%`)
   })
 }
