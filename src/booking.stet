@@ -64,10 +64,36 @@ fn first_open_shift(shifts: [Span], ready: Time) -> Size {
 }
 
 // Returns the first working minute from `ready` on, or none if the shifts have run out.
-pub fn earliest_start(shifts: [Span], ready: Time) -> Time? {
+pub fn first_working_minute(shifts: [Span], ready: Time) -> Time? {
   proved require are_in_order(shifts)
 
   max((try shifts.get(first_open_shift(shifts, ready))).start, ready)
+}
+
+// Returns the working minute when a step would start, if the crew and its room are free from
+// `ready` on. Returns none if the shifts run out first.
+pub inline fn earliest_start(shifts: [Span], ready: Time, labor: Labor, pause: Minutes?) -> Time? {
+  proved require are_in_order(shifts)
+
+  first_working_minute(shifts, try put_off_for_pause(shifts, ready, labor, pause))
+}
+
+// A step that's held to a pause waits until it can keep to that, and gets none if it never can. Any
+// other gets `ready` as it is, even outside the hours, which saves `book`'s callers a search.
+pub inline fn put_off_for_pause(
+  shifts: [Span],
+  ready: Time,
+  labor: Labor,
+  pause: Minutes?,
+) -> Time? {
+  proved require are_in_order(shifts)
+  claim if result is some(start) { ready <= start }
+  claim if result is some(start) and pause is some(limit) {
+    can_finish(shifts, start, labor, limit)
+  }
+
+  limit = pause else return ready
+  earliest_start_to_finish(shifts, ready, labor, limit)
 }
 
 // Returns the first working minute from `ready` on from which the labor can be finished with no
@@ -142,9 +168,10 @@ pub fn book(shifts: [Span], ready: Time, labor: Labor) -> Booking? {
     }
   }
 
-  first = try earliest_start(shifts, ready)
+  first_shift = first_open_shift(shifts, ready)
+  first = max((try shifts.get(first_shift)).start, ready)
   var stints = List<Span>(), now = first, left: Int = labor
-  for index in first_open_shift(shifts, ready)..shifts.size {
+  for index in first_shift..shifts.size {
     invariant first <= now and left > 0 and minutes_in(stints) + left == labor
     invariant every stint in stints { first <= stint.start and stint.end <= now }
 
@@ -156,7 +183,7 @@ pub fn book(shifts: [Span], ready: Time, labor: Labor) -> Booking? {
     invariant index == shifts.size
       or max(shifts[index].start, now) == max(shifts[index].start, ready)
     invariant if stints.size == 0 {
-      now == first and index == first_open_shift(shifts, ready)
+      now == first and index == first_shift
     } else {
       stints[0].start == first
     }

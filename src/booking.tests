@@ -17,8 +17,9 @@ test "a step stops for a break and carries on after it" {
 test "a booking is the first working minutes, and there's none only if they run out" {
   for ready in 0..45 {
     open = minutes_of(shifts).filter(minute => minute >= ready)
-    expect earliest_start(shifts, ready) == open.first()
+    expect first_working_minute(shifts, ready) == open.first()
     for labor in 1..25 {
+      expect earliest_start(shifts, ready, labor, none) == open.first()
       booked = book(shifts, ready, labor)
       expect (booked is none) == (open.size < labor)
       if booked is some(booking) {
@@ -44,9 +45,12 @@ test "work with a limit on its stops starts at the first minute from which it ca
   for ready in 0..45 {
     open = minutes_of(shifts).filter(minute => minute >= ready)
     for labor in 1..25 {
-      expect earliest_start_to_finish(shifts, ready, labor, pause) == open.first_where(start => {
+      expected = open.first_where(start => {
         stops_briefly(open.filter(minute => minute >= start), labor, pause)
       })
+
+      expect earliest_start_to_finish(shifts, ready, labor, pause) == expected
+      expect earliest_start(shifts, ready, labor, pause) == expected
     }
   }
 }

@@ -137,39 +137,39 @@ spec fn Plan.is_free_at(self, room: Size, ready: Int) -> Bool {
     }
 }
 
-// Like free_at, but a coat also waits until it can keep to its pause, and gets none if it can't.
-pub inline fn Plan.ready_at(self, room: Size) -> Time? {
+// Returns the working minute when the room's next step would start, if it were added now.
+pub inline fn Plan.start_in(self, room: Size) -> Time? {
   require @has_work_in(room)
-  claim if result is some(ready) { @is_free_at(room, ready) }
-  claim if result is some(ready) {
-    next = @job.rooms[room].steps[@steps_done(room)]
-    if next.longest_stop() is some(pause) { booking.can_finish(@shifts, ready, next.labor, pause) }
-  }
 
   step = @job.rooms[room].steps[@steps_done(room)]
-  ready = try @free_at(room)
-  pause = step.longest_stop() else return ready
-  booking.earliest_start_to_finish(@shifts, ready, step.labor, pause)
+  booking.earliest_start(@shifts, try @free_at(room), step.labor, step.longest_stop())
 }
 
 // Returns the position in `begun` of the coat that the crew has to go back to, if it starts a step
 // at this time. That's the first whose room's earlier coats are dry.
-pub fn Plan.due_at(self, start: Time) -> Size? {
+pub fn Plan.find_due_coat(self, start: Time) -> Size? {
   @begun.find_where(room => @progress[room].dry_at <= start)
 }
 
 // Adds the room's next step after all the others, as early as the rules allow. Returns false, and
-// adds nothing, if a begun coat has to come first, or if the shifts or the calendar run out.
+// adds nothing, if any of these is true.
+// - It's a sanding, and a room next door has a begun coat to finish.
+// - It's a coat that can't keep to its pause in any of the shifts that are left.
+// - The shifts run out before its labor is done.
+// - It would be dry only after the last Time.
+// - Another room's begun coat is due by the time that it would start.
 pub fn Plan.add(edit self, room: Size) -> Bool {
   require @has_work_in(room)
   claim identical(@job, old @job) and @shifts == old @shifts
 
   index = @steps_done(room)
   step = @job.rooms[room].steps[index]
-  ready = @ready_at(room) else return false
+  free = @free_at(room) else return false
+  ready =
+    booking.put_off_for_pause(@shifts, free, step.labor, step.longest_stop()) else return false
   time = booking.book(@shifts, ready, step.labor) else return false
   dry_at = Time.of(time.end + step.drying()) else return false
-  if @due_at(time.start) is some(due) {
+  if @find_due_coat(time.start) is some(due) {
     if @begun[due] != room { return false }
     _ = @begun.remove(due)
   }

@@ -27,14 +27,9 @@ fn Queue.front(self, kind: Kind, plan: Plan, edit looks: Looks) -> (Entry, Time)
     first_free = min(free, first_free else free)
   }
 
-  start = try earliest_start(kind, plan, try first_free)
+  start = try booking.earliest_start(plan.shifts, try first_free, kind.labor, kind.pause)
   entry = try @entries.first_where(it => plan.free_at(it.room) is some(free) and free <= start)
   (entry, start)
-}
-
-fn earliest_start(kind: Kind, plan: Plan, ready: Time) -> Time? {
-  pause = kind.pause else return booking.earliest_start(plan.shifts, ready)
-  booking.earliest_start_to_finish(plan.shifts, ready, kind.labor, pause)
 }
 
 // Has each room that has work left in a plan.
@@ -96,7 +91,10 @@ pub fn Queues.next(edit self, plan: Plan) -> Size? {
   var choices = List<Choice>()
   for kind, edit queue in @by_kind {
     @looks += effort.looks_per_queue
-    if queue.soonest <= plan.end { queue.soonest = try earliest_start(kind, plan, plan.end) }
+    if queue.soonest <= plan.end {
+      queue.soonest = try booking.earliest_start(plan.shifts, plan.end, kind.labor, kind.pause)
+    }
+
     (entry, time) = queue.front(kind, plan, edit @looks) else continue
     shift = plan.shifts.partition_point(it => it.end <= time)
     start = @worked_before[shift] + time - plan.shifts[shift].start

@@ -133,14 +133,10 @@ fn openings(plan: Plan) -> List<Opening> {
   var found = List<Opening>()
   for room in 0..plan.job.rooms.size {
     if not plan.has_work_in(room) { continue }
-    if start_in(plan, room) is some(start) { found.push(Opening { room, start }) }
+    if plan.start_in(room) is some(start) { found.push(Opening { room, start }) }
   }
 
   found
-}
-
-inline fn start_in(plan: Plan, room: Size) -> Time? {
-  booking.earliest_start(plan.shifts, try plan.ready_at(room))
 }
 
 // Returns `wanted`, unless the crew can get back to a begun coat by the time that it could start
@@ -148,17 +144,18 @@ inline fn start_in(plan: Plan, room: Size) -> Time? {
 inline fn next_room(plan: Plan, wanted: Size) -> Size {
   if plan.begun.is_empty() { return wanted }
   begun = next_begun_coat(plan) else return wanted
-  if start_in(plan, wanted) is some(start) and start < begun.start { wanted } else { begun.room }
+  if plan.start_in(wanted) is some(start) and start < begun.start { wanted } else { begun.room }
 }
 
+// Returns the first begun coat that the crew can get back to. Those aren't held to a pause.
 fn next_begun_coat(plan: Plan) -> Opening? {
-  var start = try booking.earliest_start(plan.shifts, plan.end)
-  if plan.due_at(start) is none {
-    soonest = try plan.begun.filter_map(room => plan.ready_at(room)).min()
-    start = try booking.earliest_start(plan.shifts, soonest)
+  var start = try booking.first_working_minute(plan.shifts, plan.end)
+  if plan.find_due_coat(start) is none {
+    soonest = try plan.begun.filter_map(room => plan.free_at(room)).min()
+    start = try booking.first_working_minute(plan.shifts, soonest)
   }
 
-  Opening { room: plan.begun[try plan.due_at(start)], start }
+  Opening { room: plan.begun[try plan.find_due_coat(start)], start }
 }
 
 // Lays out a step for each time that a room is in `order`. A begun coat may have to come before its
@@ -245,7 +242,7 @@ fn fill_waits(take first: Plan, allowance: Looks) -> Plan {
   var so_far = Plan.new(best.job, best.shifts, best.shifts[0].start)
   for position in 0..best.tasks.size {
     if looks_left <= 0 { break }
-    if booking.earliest_start(best.shifts, so_far.end) != best.tasks[position].time.start {
+    if booking.first_working_minute(best.shifts, so_far.end) != best.tasks[position].time.start {
       found = openings(so_far)
       looks_left -= effort.of_finding_starts(so_far, found.map(opening => opening.start))
       for opening in found.sorted_by(opening => opening.start) {
