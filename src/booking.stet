@@ -55,7 +55,7 @@ spec fn is_filled(shift: Span, from: Int, to: Int, stints: [Span]) -> Bool {
 }
 
 // Returns the position of the first shift that has time left at `ready`.
-fn first_open_shift(shifts: [Span], ready: Time) -> Size {
+pub fn first_open_shift(shifts: [Span], ready: Time) -> Size {
   proved require are_in_order(shifts)
   claim result <= shifts.size
   claim every at in 0..shifts.size { (shifts[at].end <= ready) == (at < result) }

@@ -6,6 +6,7 @@ import ./habits { Habit, Habits, Kind, kind_of }
 import ./job { Room }
 import ./plan { Plan }
 import ./units { Labor, Time }
+import ./work_clock { WorkClock }
 
 // `ahead` is the labor and drying that the room has left.
 data Entry { room: Size, ahead: Int }
@@ -37,20 +38,15 @@ pub type Queues {
   habits: read Habits,
   by_kind: Map<Kind, Queue> = Map(),
   last_kind: Kind? = none,
-  worked_before: List<Int>,       // the working minutes before each shift
+  clock: WorkClock,
   pub readonly looks: Looks = 0,  // the work that picking rooms has taken so far
 }
 
-pub fn Queues.new(plan: Plan, habits: Habits) -> Queues {
-  from habits
+// `clock` has to be for the plan's shifts.
+pub fn Queues.new(plan: Plan, habits: Habits, take clock: WorkClock) -> Queues {
+  from habits, clock
 
-  var worked_before = List<Int>(), total = 0
-  for shift in plan.shifts {
-    worked_before.push(total)
-    total += shift.minutes()
-  }
-
-  var queues = Queues { habits, worked_before }
+  var queues = Queues { habits, clock }
   for number, room in plan.job.rooms {
     ahead = room.steps[plan.steps_done(number)..].sum(step => step.labor + step.drying())
     queues.join(room, plan.steps_done(number), Entry { room: number, ahead })
@@ -81,7 +77,7 @@ pub fn Queues.follow(edit self, plan: Plan) {
   @join(room, task.step + 1, Entry { room: task.room, ahead })
 }
 
-// `start` counts working minutes, so that a night isn't a wait.
+// `start` is by the work clock, so that a night isn't a wait.
 data Choice { entry: Entry, start: Int, labor: Labor, patience: F64 }
 
 fn Choice.rank(self) -> (F64, Int, (Int, Size)) { (F64(@start) - @patience, @start, @entry.rank()) }
@@ -96,8 +92,7 @@ pub fn Queues.next(edit self, plan: Plan) -> Size? {
     }
 
     (entry, time) = queue.front(kind, plan, edit @looks) else continue
-    shift = plan.shifts.partition_point(it => it.end <= time)
-    start = @worked_before[shift] + time - plan.shifts[shift].start
+    start = @clock.minutes_before(time)
     has_batch = queue.entries.size >= queue.habit.batch or @last_kind == kind
     patience = if has_batch { queue.habit.patience } else { 0.0 }
     choices.push(Choice { entry, start, labor: kind.labor, patience })

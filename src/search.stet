@@ -8,6 +8,7 @@ import ./plan { Plan }
 import ./queues { Queues }
 import ./rules
 import ./units { Span, Time, are_in_order }
+import ./work_clock { WorkClock }
 
 // The seed is fixed, so that a job always gets the same plan.
 const seed = 1
@@ -90,7 +91,7 @@ fn plan_by(job: Job, shifts: [Span], habits: Habits, edit looks: Looks) -> Plan?
   claim if result is some(plan) { is_whole_plan(plan, job, shifts) }
 
   var plan = Plan.new(job, shifts, (try shifts.first()).start)
-  var queues = Queues.new(plan, habits)
+  var queues = Queues.new(plan, habits, WorkClock.new(shifts))
   while queues.next(plan) is some(wanted) and plan.add(next_room(plan, wanted)) {
     queues.follow(plan)
   }
@@ -179,18 +180,9 @@ fn lay_out(job: Job, shifts: [Span], order: [Size]) -> Plan? {
 
 fn order_of(plan: Plan) -> List<Size> { plan.tasks.map(task => task.room) }
 
-// Counts working minutes, so that a night doesn't look like a far worse delay than it is.
-fn shift_minutes_used(plan: Plan) -> Int {
-  var total = 0
-  for shift in plan.shifts {
-    if shift.start >= plan.end { break }
-    total += min(shift.end, plan.end) - shift.start
-  }
-
-  total
+fn never_waits(plan: Plan) -> Bool {
+  WorkClock.new(plan.shifts).minutes_before(plan.end) == plan.job.labor_left()
 }
-
-fn never_waits(plan: Plan) -> Bool { shift_minutes_used(plan) == plan.job.labor_left() }
 
 // Simulated annealing: it makes small changes to the order, and at first keeps some that make the
 // plan a little longer, to get out of dead ends.
@@ -201,13 +193,14 @@ fn anneal(take first: Plan, tries: Int, edit rng: Rng) -> Plan {
 
   labor = first.job.labor_left()
   first_heat = heat_per_step * F64(labor) / F64(first.tasks.size)
-  var order = order_of(first), length = shift_minutes_used(first), best = first
+  clock = WorkClock.new(first.shifts)
+  var order = order_of(first), length = clock.minutes_before(first.end), best = first
   for left in reverse 0..tries {
     if length == labor { break }  // The crew never waits, so no plan is shorter.
     var changed = copy order
     change(edit changed, edit rng)
     plan = lay_out(best.job, best.shifts, changed) else continue
-    changed_length = shift_minutes_used(plan)
+    changed_length = clock.minutes_before(plan.end)
     heat = first_heat * F64(left) / F64(tries)
     if F64(changed_length - length) > -heat * (1.0 - rng.float()).ln() { continue }
     order = changed
