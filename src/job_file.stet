@@ -55,17 +55,8 @@ pub fn parse(bytes: [u8], local: Zone) -> JobFile {
 
   draft = read_lines(words_by_line(bytes), local)
   calendar = draft.calendar()
-  job = draft.job(local) catch bad {
-    if draft.unknown_pause() is some(other) and is_above(other, bad) { fail other }
-    fail bad
-  }
-
-  if draft.unknown_pause() is some(bad) { fail bad }
-  JobFile { calendar, job, start: draft.real_start(local) }
-}
-
-fn is_above(a: BadFile, b: BadFile) -> Bool {
-  a.line is some(first) and b.line is some(second) and first < second
+  draft.check_pause_types(local)
+  JobFile { calendar, job: draft.job(local), start: draft.real_start(local) }
 }
 
 fn words_by_line(bytes: [u8]) -> List<List<Str>> {
@@ -255,6 +246,7 @@ fn Draft.read_drying(edit self, words: [Str]) {
     entries.push(entry)
   }
 
+  // This comes last, since any other mistake in the line, even a repeated entry, is reported first.
   check_not_sanding(row.name)
 }
 
@@ -265,11 +257,18 @@ fn check_not_sanding(coat: Str) {
   }
 }
 
-fn Draft.read_pause(edit self, line: Int, words: [Str]) {
-  if words.size < 2 { fail mistake("write this as: pause skim 30m") }
+// Splits the words of a coat or a pause line, such as: hot mud 30m
+fn name_and_length(words: [Str], usage: Str) -> (Text, Str) {
+  from words
+
+  if words.size < 2 { fail mistake(usage) }
   last = words.size - 1
-  name = words[..last].join(" ")
-  minutes = values.minutes(words[last])
+  (words[..last].join(" "), words[last])
+}
+
+fn Draft.read_pause(edit self, line: Int, words: [Str]) {
+  (name, length) = name_and_length(words, "write this as: pause skim 30m")
+  minutes = values.minutes(length)
   check_not_sanding(name)
   key = unicode.name_key(name)
   if @pauses.get(key) is some(earlier) {
@@ -314,10 +313,8 @@ fn RoomDraft.read_adjoins(edit self, line: Int, names: Str) {
 }
 
 fn RoomDraft.read_coat(edit self, line: Int, words: [Str]) {
-  if words.size < 2 { fail mistake("write this as: coat tape 1h30m") }
-  last = words.size - 1
-  name = words[..last].join(" ")
-  labor = values.labor(words[last])
+  (name, length) = name_and_length(words, "write this as: coat tape 1h30m")
+  labor = values.labor(length)
   check_not_sanding(name)
   @steps.push(StepDraft { line, coat: name, labor })
 }
@@ -383,10 +380,23 @@ fn no_dry_line(line: Int, name: Str) -> BadFile {
   BadFile { line, message: "there's no dry line for \"{name}\"" }
 }
 
-// Finds the first pause line whose type of coat isn't in the table.
-fn Draft.unknown_pause(self) -> BadFile? {
+// Fails if a pause line's type of coat isn't in the table. The rooms may have a mistake too, and
+// that's the one to report unless it's on a later line.
+fn Draft.check_pause_types(self, local: Zone) {
+  proved require @knows_positions()
+
+  pause = @first_unknown_pause() else return
+  _ = @job(local) catch bad {
+    is_on_a_later_line = bad.line is some(line) and line > pause.line
+    if not is_on_a_later_line { fail bad }
+  }
+
+  fail no_dry_line(pause.line, pause.name)
+}
+
+fn Draft.first_unknown_pause(self) -> PauseLine? {
   for key, pause in @pauses {
-    if not @drying.has(key) { return no_dry_line(pause.line, pause.name) }
+    if not @drying.has(key) { return pause }
   }
 
   none
@@ -409,7 +419,7 @@ fn Draft.job(self, local: Zone) -> Job {
   claim if succeeds { @gives_doors(result) }
 
   if @rooms.is_empty() { fail missing("room") }
-  var job = Job.new(@rooms.map(room => @finished_room(room, local)))
+  var job = Job.new(@rooms.map(room => @resolve_room(room, local)))
   for position, room in @rooms {
     for (line, name) in room.adjoins {
       other = @room_positions.get(unicode.name_key(name))
@@ -426,7 +436,8 @@ fn Draft.job(self, local: Zone) -> Job {
   job
 }
 
-fn Draft.finished_room(self, room: RoomDraft, local: Zone) -> Room {
+// Makes the room that was written, now that the whole file has been read.
+fn Draft.resolve_room(self, room: RoomDraft, local: Zone) -> Room {
   claim if succeeds { @gives_room(room, result, local) }
 
   humidity = room.humidity
@@ -437,7 +448,7 @@ fn Draft.finished_room(self, room: RoomDraft, local: Zone) -> Room {
   }
 
   steps = List.filled_by(room.steps.size, at => {
-    @step_at_start(room, at, @finished_step(room.steps[at], humidity), local)
+    @step_at_start(room, at, @resolve_step(room.steps[at], humidity), local)
   })
 
   Room { name: room.name, steps }
@@ -454,11 +465,12 @@ fn Draft.step_at_start(self, room: RoomDraft, at: Int, take step: Step, local: Z
     fail BadFile { line: done.line, message: mistake.message }
   }
 
-  finished = Time.of(done.at.real_minute(local)) else fail too_late()
-  Step { ..step, state: :done(Time.of(finished + step.drying()) else fail too_late()) }
+  done_at = Time.of(done.at.real_minute(local)) else fail too_late()
+  Step { ..step, state: :done(Time.of(done_at + step.drying()) else fail too_late()) }
 }
 
-fn Draft.finished_step(self, step: StepDraft, humidity: Humidity) -> Step {
+// Looks up a coat's drying time and its pause.
+fn Draft.resolve_step(self, step: StepDraft, humidity: Humidity) -> Step {
   claim if succeeds {
     @gives_work(step, humidity, result.work) and @gives_pause(step, result)
   }

@@ -348,6 +348,10 @@ test "of a pause line with no dry line and a room's mistake, the earlier is repo
   expect problem("{taped}adjoins B\npause cap 1h") == `7: there's no room named "B"`
 }
 
+test "a file with no room is reported for that, and not for a pause line with no dry line" {
+  expect parse_in_utc(header + "pause cap 1h") fails missing("room")
+}
+
 test "the message for an unknown keyword lists them all" {
   expect problem("paint")
     == `4: "paint" isn't one of start, hours, off, dry, pause, room, humidity, `
