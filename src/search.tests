@@ -223,56 +223,59 @@ fn two_coats(edit rng: Rng) -> SmallRoom {
   steps
 }
 
-// The search doesn't promise the best plan, so these jobs are fixed and not generated.
-test "on 60 small jobs the search finds the best plan, which the first often isn't" {
-  set_time_limit(120s)
-  var rng = random.new(7), improved = 0
-  shifts = short_days(50)
+// The search doesn't promise the best plan, so these jobs are fixed and not generated. `vary` is
+// called for each room of each.
+fn sixty_jobs(job_seed: Int, vary: fn(edit SmallJob, Int, edit Rng)) -> List<SmallJob> {
+  var rng = random.new(job_seed), jobs = List<SmallJob>()
   for _ in 0..60 {
     rooms = [two_coats(edit rng), two_coats(edit rng), two_coats(edit rng)]
-    small = SmallJob { rooms, doors: [rng.chance(0.5), rng.chance(0.5), rng.chance(0.5)] }
-    job = small.job()
-    best = earliest_end(small, [0; 3], [0; 3], 0)
-    expect (try short_plan(job, shifts)).end == best
-    if (try first_plan(job, shifts)).end > best { improved += 1 }
+    var small = SmallJob { rooms, doors: [rng.chance(0.5), rng.chance(0.5), rng.chance(0.5)] }
+    for room in 0..3 { vary(edit small, room, edit rng) }
+    jobs.push(small)
   }
 
+  jobs
+}
+
+// Returns how many of the first plans weren't the best.
+fn expect_best_plans(jobs: [SmallJob]) -> Int {
+  shifts = short_days(50)
+  var improved = 0
+  for small in jobs {
+    job = small.job()
+    best = earliest_end(small, [0; 3], small.wet_until(), 0)
+    expect short_plan(job, shifts)?.end == best
+    if first_plan(job, shifts) is some(first) and first.end > best { improved += 1 }
+  }
+
+  improved
+}
+
+test "on 60 small jobs the search finds the best plan, which the first often isn't" {
+  set_time_limit(120s)
+  improved = expect_best_plans(sixty_jobs(7, (edit _small, _room, edit _rng) => {}))
   expect improved >= 20
 }
 
 test "on 60 small jobs that are under way, the search finds the best plan for what's left" {
   set_time_limit(120s)
-  var rng = random.new(8)
-  shifts = short_days(50)
-  for _ in 0..60 {
-    rooms = [two_coats(edit rng), two_coats(edit rng), two_coats(edit rng)]
-    var small = SmallJob { rooms, doors: [rng.chance(0.5), rng.chance(0.5), rng.chance(0.5)] }
-    for room in 0..3 {
-      if rng.chance(0.5) { small.done[room] = [rng.between(0, 30)] }
-      small.is_begun[room] = rng.chance(0.5)
-    }
+  jobs = sixty_jobs(8, (edit small, room, edit rng) => {
+    if rng.chance(0.5) { small.done[room] = [rng.between(0, 30)] }
+    small.is_begun[room] = rng.chance(0.5)
+  })
 
-    job = small.job()
-    expect (try short_plan(job, shifts)).end == earliest_end(small, [0; 3], small.wet_until(), 0)
-  }
+  _ = expect_best_plans(jobs)
 }
 
 test "on 60 small jobs with coats that can't be left overnight, the search finds the best plan" {
   set_time_limit(120s)
-  var rng = random.new(9)
-  shifts = short_days(50)
-  for _ in 0..60 {
-    rooms = [two_coats(edit rng), two_coats(edit rng), two_coats(edit rng)]
-    var small = SmallJob { rooms, doors: [rng.chance(0.5), rng.chance(0.5), rng.chance(0.5)] }
-    for room in 0..3 {
-      if rng.chance(0.7) { small.pauses[room] = 15 }
-      if rng.chance(0.3) { small.done[room] = [rng.between(0, 30)] }
-      small.is_begun[room] = rng.chance(0.3)
-    }
+  jobs = sixty_jobs(9, (edit small, room, edit rng) => {
+    if rng.chance(0.7) { small.pauses[room] = 15 }
+    if rng.chance(0.3) { small.done[room] = [rng.between(0, 30)] }
+    small.is_begun[room] = rng.chance(0.3)
+  })
 
-    job = small.job()
-    expect (try short_plan(job, shifts)).end == earliest_end(small, [0; 3], small.wet_until(), 0)
-  }
+  _ = expect_best_plans(jobs)
 }
 
 test "a begun coat doesn't wait behind a coat that's put off until morning" {
