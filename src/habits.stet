@@ -26,6 +26,8 @@ pub fn Habits.new() -> Habits { Habits { by_kind: Map() } }
 
 pub fn Habits.of(self, kind: Kind) -> Habit { @by_kind.get(kind) else Habit {} }
 
+pub fn Habits.set(edit self, kind: Kind, habit: Habit) { @by_kind[kind] = habit }
+
 // The longer a coat with a pause is, the fewer chances it gets. So each is worth waiting for, by
 // this share of its labor.
 pub fn long_coats_first(job: Job, share: F64) -> Habits {
@@ -33,7 +35,7 @@ pub fn long_coats_first(job: Job, share: F64) -> Habits {
   for room in job.rooms {
     for step in room.done_count()..room.steps.size {
       kind = kind_of(room, step)
-      habits.by_kind[kind] = Habit { patience: share * kind.unbroken_labor() }
+      habits.set(kind, Habit { patience: share * kind.unbroken_labor() })
     }
   }
 
@@ -59,7 +61,7 @@ pub fn Habits.vary(edit self, edit rng: Rng) {
   var by_stage = Map<Size, Habit>()
   for kind in varied {
     habit = by_stage.get_or_insert_by(kind.steps_after, () => drawn_habit(longest, edit rng))
-    @by_kind[kind] = Habit { ..habit, patience: habit.patience + share * kind.unbroken_labor() }
+    @set(kind, Habit { ..habit, patience: habit.patience + share * kind.unbroken_labor() })
   }
 }
 

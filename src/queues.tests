@@ -1,12 +1,11 @@
 import ./helpers { coat, done_coat, job_of, sand, short_days, with_pause }
-import ./plan { Plan }
-import ./queues { Queues }
-import ./work_clock { WorkClock }
+import ./job { Job }
 
 // Returns each task's room and start, if the crew has this one habit for a step of the first room.
 fn visits(job: Job, step: Size, habit: Habit) -> List<(Size, Int)> {
   shifts = short_days(9)
-  habits = Habits { by_kind: Map.of_pairs([(kind_of(job.rooms[0], step), habit)]) }
+  var habits = Habits.new()
+  habits.set(kind_of(job.rooms[0], step), habit)
   var plan = Plan.new(job, shifts, 0)
   var queues = Queues.new(plan, habits, WorkClock.new(shifts))
   while queues.next(plan) is some(room) {
