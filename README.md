@@ -257,7 +257,7 @@ The proofs take the time zone's offsets on trust. These are only tested:
 What each printed line says is only tested: a row's times, length, names and drying note, the day
 headings and the summary's totals. So are the `Still wet` lines, and which coats get one.
 
-**The tests.** test/inspect.py runs the built program on 513 made-up jobs of up to 2,000 rooms, with
+**The tests.** test/check_plans.py runs the built program on 513 made-up jobs of up to 2,000 rooms, with
 tables that rise and fall, four kinds of week, and seven changes of the clocks. Half of them are
 under way, with steps that are done or begun, and a third have `pause` lines. It checks every printed
 column and total against the job, with none of the program's code. Other tests read back generated

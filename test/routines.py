@@ -4,7 +4,8 @@ import random
 from datetime import datetime, timedelta
 from itertools import count, permutations
 
-from rows import DRYING, START, end_of, row_of_rooms
+from corridor import DRYING, START, corridor_job
+from program import end_of, plan_in_time
 
 
 def finish(shifts, ready, labor, may_stop):
@@ -36,7 +37,8 @@ def clock(minute):
 
 
 # By hand, a foreman skims each morning and tapes each afternoon.
-end = end_of(row_of_rooms([{"tape": 180, "skim": 300}] * 100, {"tape": 0, "skim": 0}))
+job = corridor_job([{"tape": 180, "skim": 300}] * 100, {"tape": 0, "skim": 0})
+end = end_of(plan_in_time(job))
 assert end <= datetime(2027, 5, 31, 12), end
 
 for seed in range(10):
@@ -54,7 +56,7 @@ for seed in range(10):
     rooms = rng.randint(30, 150)
 
     print(f"seed {seed}: {rooms} rooms of {steps}, {hours}", flush=True)
-    end = end_of(row_of_rooms([steps] * rooms, pauses, [hours]))
+    end = end_of(plan_in_time(corridor_job([steps] * rooms, pauses, [hours])))
     for routine in permutations(steps):
         for lead in [1, 2, 3]:
             by_hand = end_of_routine(shifts, steps, pauses, rooms, routine, lead)
