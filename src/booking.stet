@@ -71,28 +71,16 @@ pub fn first_working_minute(shifts: [Span], ready: Time) -> Time? {
 }
 
 // Returns the working minute when a step would start, if the crew and its room are free from
-// `ready` on. Returns none if the shifts run out first.
+// `ready` on. One that's held to a pause waits until it can keep to that. Returns none if the
+// shifts run out first.
 pub inline fn earliest_start(shifts: [Span], ready: Time, labor: Labor, pause: Minutes?) -> Time? {
-  proved require are_in_order(shifts)
-
-  first_working_minute(shifts, try put_off_for_pause(shifts, ready, labor, pause))
-}
-
-// A step that's held to a pause waits until it can keep to that, and gets none if it never can. Any
-// other gets `ready` as it is, even outside the hours, which saves `book`'s callers a search.
-pub inline fn put_off_for_pause(
-  shifts: [Span],
-  ready: Time,
-  labor: Labor,
-  pause: Minutes?,
-) -> Time? {
   proved require are_in_order(shifts)
   claim if result is some(start) { ready <= start }
   claim if result is some(start) and pause is some(limit) {
     can_finish(shifts, start, labor, limit)
   }
 
-  limit = pause else return ready
+  limit = pause else return first_working_minute(shifts, ready)
   earliest_start_to_finish(shifts, ready, labor, limit)
 }
 

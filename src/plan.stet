@@ -140,6 +140,11 @@ spec fn Plan.is_free_at(self, room: Size, ready: Int) -> Bool {
 // Returns the working minute when the room's next step would start, if it were added now.
 pub inline fn Plan.start_in(self, room: Size) -> Time? {
   require @has_work_in(room)
+  claim if result is some(start) { @is_free_at(room, start) }
+  claim if result is some(start) {
+    next = @job.rooms[room].steps[@steps_done(room)]
+    if next.longest_stop() is some(pause) { booking.can_finish(@shifts, start, next.labor, pause) }
+  }
 
   step = @job.rooms[room].steps[@steps_done(room)]
   booking.earliest_start(@shifts, try @free_at(room), step.labor, step.longest_stop())
@@ -164,9 +169,10 @@ pub fn Plan.add(edit self, room: Size) -> Bool {
 
   index = @steps_done(room)
   step = @job.rooms[room].steps[index]
-  free = @free_at(room) else return false
-  ready =
-    booking.put_off_for_pause(@shifts, free, step.labor, step.longest_stop()) else return false
+
+  // With no pause, start_in would only repeat `book`'s search for a working minute, and slow it.
+  soonest = if step.longest_stop() is none { @free_at(room) } else { @start_in(room) }
+  ready = soonest else return false
   time = booking.book(@shifts, ready, step.labor) else return false
   dry_at = Time.of(time.end + step.drying()) else return false
   if @find_due_coat(time.start) is some(due) {
