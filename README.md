@@ -1,8 +1,17 @@
 # Joint Coat Scheduler
 
-`jointcoat` plans one drywall crew's taping, coating and sanding, day by day. It allows for each
-room's humidity, fills drying time with work in other rooms, and keeps sanding away from wet
-compound.
+`jointcoat` is a command for the foreman of a drywall crew. Finishing a room takes several coats of
+joint compound, each of which has to dry before the next, and then sanding. The dust from sanding
+ruins any wet compound in that room or next door.
+
+You write a job file that lists the rooms, their steps, your working hours and your drying times.
+The command prints a plan for one crew, day by day. It allows for each room's humidity, fills drying
+time with work in other rooms, and keeps sanding away from wet compound.
+
+## Planning a job
+
+With Stet installed, run these two commands in this folder. The first builds the program, and takes a
+minute or two because it also runs the proofs and the tests. The second plans a job of three rooms.
 
     stet release -o out/jointcoat
     out/jointcoat examples/suite.job
@@ -65,23 +74,29 @@ Thu 2027-01-14
 Work ends Thu 2027-01-14 07:30, after 14h15m of labor and 10h15m of waiting.
 ```
 
+Each row gives its times, its length, the room and the step. A step that stops for a break or for the
+night has a row for each part, and a coat's last row says when it will be dry.
+
+The file may be `-`, for standard input. The exit code is 1 for a mistake in the job, 2 for a wrong
+command, an unreadable file or an unknown time zone, and 3 if the plan couldn't be written.
+
 ## The job file
 
 | Line | Meaning |
 |-|-|
-| `start 2027-01-11 10:00` | When the plan begins. Without a time, it's 00:00. |
-| `hours mon-fri 07:00-12:00 12:30-15:30` | Working hours, on a 24-hour clock. Add lines for other days, such as `hours sat 08:00-12:00`. |
-| `off 2027-01-18 2027-02-15` | Days off, if there are any. |
-| `dry tape 40% 12h, 60% 18h` | How long a type of coat takes to dry at each humidity. You choose the names. |
-| `pause skim 30m` | How long a type of coat may be left partway, in any room. Without one, there's no limit. |
-| `room Dining room` | Begins a room. The six lines below describe the latest one. |
-| `humidity 55%` | Its expected humidity, as a whole percentage. |
-| `adjoins Hall, Kitchen` | Rooms that its dust reaches. Saying so in either room is enough. |
-| `coat tape 1h30m` | A coat, and its labor. Steps are done in the order that they're written. |
-| `sand 45m` | Sanding, and its labor. |
-| `done 2027-01-11 11:00` | When the step above was finished. |
+| `start 2027-01-11 10:00` | The plan begins then. Without a time, it begins at 00:00. |
+| `hours mon-fri 07:00-12:00 12:30-15:30` | The crew works these hours, on a 24-hour clock. Add lines for other days, such as `hours sat 08:00-12:00`. |
+| `off 2027-01-18 2027-02-15` | The crew doesn't work on these days. This line is optional. |
+| `dry tape 40% 12h, 60% 18h` | This type of coat takes this long to dry at each humidity. You choose the names. |
+| `pause skim 30m` | This type of coat may be left partway for this long, in any room. Without such a line, there's no limit. |
+| `room Dining room` | A room begins here. The six lines below describe the latest one. |
+| `humidity 55%` | The room is expected to have this humidity, as a whole percentage. |
+| `adjoins Hall, Kitchen` | Its dust reaches these rooms. Saying so in either room is enough. |
+| `coat tape 1h30m` | It needs this coat, which takes this much labor. Steps are done in the order that they're written. |
+| `sand 45m` | It needs sanding, which takes this much labor. |
+| `done 2027-01-11 11:00` | The step above was finished then. |
 | `left 30m` | The step above is begun, and needs this much more labor. |
-| `# a note` | A comment, on a line of its own. |
+| `# a note` | This is a comment, which needs a line of its own. |
 
 Two slips would get sanding beside a wet coat, so they're refused: a room's name that contains
 `adjoins`, and a type of coat that's just `sand` or `sanding`. **Any other type is a coat,** such as
@@ -104,9 +119,6 @@ gets the driest entry's. One above the table is refused, since any guess might b
 Times are in the computer's time zone, or the one that `TZ` names, so a coat still gets its full
 time on the night that the clocks go forward. On the night that they go back, a time that they show
 twice is printed as `01:30 (1st)` or `01:30 (2nd)`.
-
-The file may be `-`, for standard input. The exit code is 1 for a mistake in the job, 2 for a wrong
-command, an unreadable file or an unknown time zone, and 3 if the plan couldn't be written.
 
 ## Not leaving a coat half done
 
@@ -189,14 +201,23 @@ Work ends Thu 2027-01-14 07:30, after 3h15m of labor and 10h15m of waiting.
 too soon. So if you write `done 2027-01-11 07:00` for a coat that was finished at 19:00, there's no
 warning, and the plan takes it to be dry twelve hours before it is.
 
-## How short is the plan?
+## How short the plan is, and how long it takes
 
-The program makes a first plan, and then tries other orders for up to a couple of seconds. With
-`pause` lines it also tries habits that the crew could keep all through the job, such as to skim each
-morning and tape each afternoon. The result is short, but may not be the shortest.
+The program makes a first plan, and then tries other orders. With `pause` lines it also tries habits
+that the crew could keep all through the job, such as to skim each morning and tape each afternoon.
+The result is short, but may not be the shortest.
 
-If each room adjoins a few others, a job of 2,000 rooms takes up to ten seconds, and one of 10,000
-about a minute. With `pause` lines, any job may take twice as long.
+The search stops as soon as the crew never waits, so many jobs take less than a second at any size.
+Otherwise it does a set amount of work. These are the longest times among made-up jobs of four steps
+to a room, on one machine in January 2027. A slower machine takes longer, and prints the same plan.
+
+| Rooms | Without `pause` lines | With `pause` lines |
+|-|-|-|
+| 3 | 0.1 s | 0.1 s |
+| 10 | 1.5 s | 2 s |
+| 120 | 1.5 s | 5 s |
+| 2,000 | 3 s | 6 s |
+| 10,000 | 6 s | 11 s |
 
 ## What's proved, and what's only tested
 
@@ -257,12 +278,16 @@ The proofs take the time zone's offsets on trust. These are only tested:
 What each printed line says is only tested: a row's times, length, names and drying note, the day
 headings and the summary's totals. So are the `Still wet` lines, and which coats get one.
 
-**The tests.** test/check_plans.py runs the built program on 513 made-up jobs of up to 2,000 rooms, with
-tables that rise and fall, four kinds of week, and seven changes of the clocks. Half of them are
-under way, with steps that are done or begun, and a third have `pause` lines. It checks every printed
-column and total against the job, with none of the program's code. Other tests read back generated
-job files, and compare generated calendars with the wall clock. How short a plan is isn't proved: on
-180 small jobs, some under way and some with pauses, tests compare it with the best of all possible
-orders. On 11 jobs of up to 150 rooms, each with a coat that fits only one part of the day,
-test/routines.py compares it with daily routines that a foreman might keep. test/speed.py holds
-nine jobs of 1,000 or 2,000 rooms with `pause` lines to 20 seconds each.
+**The tests** run with `stet test --scripts`, and the proofs with `stet prove`.
+- test/check_plans.py runs the built program on 513 made-up jobs of up to 2,000 rooms, with tables
+  that rise and fall, four kinds of week, and seven changes of the clocks. Half of them are under way,
+  with steps that are done or begun, and a third have `pause` lines. It checks every printed column
+  and total against the job, with none of the program's code.
+- The tests in src/end_to_end/ run the whole command, and have a file for each subject. Other tests
+  read back generated job files, and compare generated calendars with the wall clock.
+- How short a plan is isn't proved. On 180 small jobs, some under way and some with pauses, tests
+  compare it with the best of all possible orders. On 11 jobs of up to 150 rooms, each with a coat that
+  fits only one part of the day, test/routines.py compares it with daily routines that a foreman might
+  keep.
+- Speed is only tested too. Those 11 jobs, and nine of 1,000 or 2,000 rooms with `pause` lines in
+  test/speed.py, may each take at most 20 seconds of the processor's time.
