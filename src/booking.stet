@@ -170,12 +170,15 @@ pub fn book(shifts: [Span], ready: Time, labor: Labor) -> Booking? {
     invariant minutes_from(shifts[..index], ready) + left == labor
     invariant index == shifts.size
       or max(shifts[index].start, now) == max(shifts[index].start, ready)
+
+    // The first stint begins on the first working minute.
     invariant if stints.size == 0 {
       now == first and index == first_shift
     } else {
       stints[0].start == first
     }
 
+    // Each stint runs to the end of its shift, so the work's only stops are the shifts' own.
     invariant stints.size == 0
       or (index > 0 and stints[stints.size - 1].end == shifts[index - 1].end)
     invariant every pause: Int {
